@@ -1,0 +1,72 @@
+// Where the knots and cords of every net lie, and what they're called.
+
+import arrays
+
+pub const columns = 7
+pub const rows = 5
+pub const knot_count = columns * rows
+pub const cord_count = (columns - 1) * rows + columns * (rows - 1)
+
+// Knots are numbered down each column in turn: a1 is 0, a2 is 1 and b1 is 5.
+pub type Knot = Int where 0 <= it < knot_count
+
+// The cords that run across come first, and then those that run down.
+pub type Cord = Int where 0 <= it < cord_count
+
+// The first end is to the left of the second, or above it.
+pub data Ends { first: Knot, second: Knot }
+
+const across_count = (columns - 1) * rows
+const ends_by_cord: [Ends; cord_count] = arrays.filled_by(cord => work_out_ends(cord))
+const cords_by_knot: List<List<Cord>> = List.filled_by(knot_count, knot => find_cords_at(knot))
+
+pub fn knot_at(column: Int, row: Int) -> Knot {
+  require 0 <= column < columns, 0 <= row < rows
+
+  column * rows + row
+}
+
+pub fn ends(cord: Cord) -> Ends { ends_by_cord[cord] }
+
+pub fn touches(cord: Cord, knot: Knot) -> Bool {
+  ends(cord).first == knot or ends(cord).second == knot
+}
+
+pub fn far_end(cord: Cord, near: Knot) -> Knot {
+  if ends(cord).first == near { ends(cord).second } else { ends(cord).first }
+}
+
+pub fn cords_at(knot: Knot) -> [Cord] {
+  claim every cord: Cord { result.has(cord) == touches(cord, knot) }
+
+  cords_by_knot[knot]
+}
+
+// Returns none unless the knots are neighbors.
+pub fn cord_between(one: Knot, other: Knot) -> Cord? {
+  cords_at(one).first_where(cord => far_end(cord, one) == other)
+}
+
+pub fn column_name(column: Int) -> Char { Char(u8(Int('a') + column)) }
+
+pub fn knot_name(knot: Knot) -> Text { "{column_name(knot / rows)}{knot % rows + 1}" }
+
+pub fn cord_name(cord: Cord) -> Text {
+  "{knot_name(ends(cord).first)}-{knot_name(ends(cord).second)}"
+}
+
+fn work_out_ends(cord: Cord) -> Ends {
+  if cord < across_count { return Ends { first: cord, second: cord + rows } }
+  down = cord - across_count
+  first = knot_at(down / (rows - 1), down % (rows - 1))
+  Ends { first, second: first + 1 }
+}
+
+fn find_cords_at(knot: Knot) -> List<Cord> {
+  var cords = List<Cord>()
+  for cord in 0..cord_count {
+    if touches(cord, knot) { cords.push(cord) }
+  }
+
+  cords
+}
