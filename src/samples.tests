@@ -1,0 +1,59 @@
+// Nets and a slow model for the tests to share.
+import ./grid { Cord, Knot }
+import ./net { Net, Strands }
+
+pub fn knot(name: Str) -> Knot { grid.knot_at(Int(name[0] - 'a'), Int(name[1] - '1')) }
+
+pub fn cord(name: Str) -> Cord {
+  grid.cord_between(knot(name[..2]), knot(name[3..])) else panic("no cord is called {name}")
+}
+
+// The lion is under d3, and there's a stake at each corner.
+pub fn even_net(strands: Strands) -> Net {
+  var sample = Net { strands: [strands; grid.cord_count], roles: [:plain; grid.knot_count] }
+  sample.roles[knot("d3")] = :lion
+  for name in ["a1", "a5", "g1", "g5"] { sample.roles[knot(name)] = :stake }
+  sample
+}
+
+// Finds the cost of the cheapest cut with no flows, by trying every way to split each column.
+pub fn cheapest_cut_by_columns(sample: Net) -> Int {
+  var costs: List<Int?> = List.filled(32, 0)
+  for column in 0..7 {
+    costs = List.filled_by(32, split => cheapest_up_to(sample, column, split, costs))
+  }
+
+  costs.filter_map(cost => cost).min() else panic("some cut parts the lion from the stakes")
+}
+
+fn cheapest_up_to(sample: Net, column: Int, split: Int, earlier_costs: [Int?]) -> Int? {
+  var within = 0, from_left = [0; 5]
+  for row in 0..5 {
+    here = grid.knot_at(column, row)
+    with_lion = has_row(split, row)
+    if sample.roles[here] == (if with_lion { :stake } else { :lion }) { return none }
+    if row > 0 and with_lion != has_row(split, row - 1) {
+      within += between(sample, here - 1, here)
+    }
+
+    if column > 0 { from_left[row] = between(sample, here - 5, here) }
+  }
+
+  var totals = List<Int>()
+  for left, earlier in earlier_costs {
+    var total = within + (earlier else continue)
+    for row in 0..5 {
+      if has_row(left, row) != has_row(split, row) { total += from_left[row] }
+    }
+
+    totals.push(total)
+  }
+
+  totals.min()
+}
+
+fn has_row(split: Int, row: Int) -> Bool { (split >> row) & 1 == 1 }
+
+fn between(sample: Net, one: Knot, other: Knot) -> Int {
+  sample.strands[grid.cord_between(one, other) else panic("the knots are neighbors")]
+}
