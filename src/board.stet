@@ -1,0 +1,103 @@
+// The net with the animals on it, and what the mouse and the hunter may do to it.
+import ./grid { Cord, Knot }
+import ./net { Cut, Net, cut_cost, frees_lion, max_strands }
+import ./seam
+
+pub data Board { net: Net, strength: Int, mouse: Knot }
+
+pub type Move =
+  | gnaw(at: Knot, cord: Cord)  // The mouse runs to a knot, and bites one of the cords there.
+  | run(to: Knot)
+  | mend(from: Cord, to: Cord)  // The hunter moves one strand.
+  | pass
+
+pub type Refusal =
+  | too_far(Knot)
+  | not_at_knot(Cord)
+  | hole(Cord)
+  | same_cord
+  | beside_mouse(Cord)
+  | last_strand(Cord)
+  | too_thick(Cord)
+
+pub fn Board.is_lion_free(self) -> Bool {
+  claim result == any cut: Cut {
+    frees_lion(@net.roles, cut) and cut_cost(@net, cut) < @strength
+  }
+
+  seam.weakest(@net).strands < @strength
+}
+
+// The mouse can stay where it is, or run along one or two cords.
+pub fn Board.is_in_reach(self, knot: Knot) -> Bool {
+  knot == @mouse or @is_tied(@mouse, knot) or grid.cords_at(@mouse).any(cord => {
+    @net.strands[cord] > 0 and @is_tied(grid.far_end(cord, @mouse), knot)
+  })
+}
+
+fn Board.is_tied(self, one: Knot, other: Knot) -> Bool {
+  grid.cord_between(one, other) is some(cord) and @net.strands[cord] > 0
+}
+
+pub fn Board.refusal(self, move: Move) -> Refusal? {
+  match move {
+    :gnaw(at, cord) => @refusal_to_gnaw(at, cord)
+    :run(to) => if @is_in_reach(to) { none } else { :too_far(to) }
+    :mend(from, to) if from == to => :same_cord
+    :mend(from, to) => @refusal_to_borrow(from) else @refusal_to_thicken(to)
+    :pass => none
+  }
+}
+
+fn Board.refusal_to_gnaw(self, at: Knot, cord: Cord) -> Refusal? {
+  if not grid.touches(cord, at) { return :not_at_knot(cord) }
+  if @net.strands[cord] == 0 { return :hole(cord) }
+  if @is_in_reach(at) { none } else { :too_far(at) }
+}
+
+pub fn Board.refusal_to_borrow(self, cord: Cord) -> Refusal? {
+  if @net.strands[cord] == 1 { :last_strand(cord) } else { @refusal_to_handle(cord) }
+}
+
+pub fn Board.refusal_to_thicken(self, cord: Cord) -> Refusal? {
+  if @net.strands[cord] == max_strands { :too_thick(cord) } else { @refusal_to_handle(cord) }
+}
+
+// Without these two rules, the hunter could simply undo each bite.
+fn Board.refusal_to_handle(self, cord: Cord) -> Refusal? {
+  if @net.strands[cord] == 0 { return :hole(cord) }
+  if grid.touches(cord, @mouse) { :beside_mouse(cord) } else { none }
+}
+
+pub fn Board.after(self, move: Move) -> Board {
+  proved require @refusal(move) is none
+
+  // A bite takes one strand, and nothing else changes the total.
+  claim result.net.total_strands() == @net.total_strands() - if move is :gnaw(_, _) { 1 } else { 0 }
+
+  // The hunter can't cut the mouse's paths, fill a hole or touch a cord at the mouse's knot.
+  claim if move is :mend(_, _) {
+    result.mouse == @mouse and every cord: Cord {
+      (result.net.strands[cord] == 0) == (@net.strands[cord] == 0)
+        and (not grid.touches(cord, @mouse) or result.net.strands[cord] == @net.strands[cord])
+    }
+  }
+
+  claim result.strength == @strength and result.net.roles == @net.roles
+
+  var next = self
+  match move {
+    :gnaw(at, cord) => {
+      next.mouse = at
+      next.net.strands[cord] -= 1
+    }
+    :run(to) => next.mouse = to
+    :mend(from, to) => {
+      next.net.strands[from] -= 1
+      next.net.strands[to] += 1
+    }
+    :pass => {}
+  }
+
+  next
+}
