@@ -1,0 +1,59 @@
+// Whose turn it is, how long it is until dawn, and who has won.
+import ./board { Board, Move }
+import ./net { Cut, cut_cost, frees_lion }
+
+pub type Side = mouse | hunter
+pub type Outcome = escaped | held
+
+// Dawn comes when the mouse has no turns left.
+pub type Game {
+  pub readonly board: Board,
+  pub readonly turn: Side,
+  pub readonly mouse_turns_left: Size,
+}
+
+pub fn Game.new(board: Board, mouse_turns: Size) -> Game {
+  Game { board, turn: :mouse, mouse_turns_left: mouse_turns }
+}
+
+pub table may_make(side: Side, move: Move) -> Bool {
+  :mouse  | :gnaw(_, _) or :run(_) => true
+  :hunter | :mend(_, _)            => true
+  _       | :pass                  => true
+  _       | _                      => false
+}
+
+// Returns none while the game goes on.
+pub fn Game.outcome(self) -> Outcome? {
+  claim (result == :escaped) == any cut: Cut {
+    frees_lion(@board.net.roles, cut) and cut_cost(@board.net, cut) < @board.strength
+  }
+
+  claim if result != :escaped { (result == :held) == (@mouse_turns_left == 0) }
+
+  if @board.is_lion_free() { :escaped } else if @mouse_turns_left == 0 { :held } else { none }
+}
+
+// Fails with the reason if the board refuses the move.
+pub fn Game.play(edit self, move: Move) {
+  require @mouse_turns_left > 0, may_make(@turn, move)
+  claim fails == ((old @board).refusal(move) is not none)
+  claim if fails { self == old self }
+  claim if succeeds { @board == (old @board).after(move) and @turn != old @turn }
+
+  // Whatever the hunter does, he neither makes rope nor brings the dawn sooner.
+  claim if old @turn == :hunter {
+    @board.net.total_strands() == (old @board).net.total_strands()
+      and @mouse_turns_left == old @mouse_turns_left
+  }
+
+  if @board.refusal(move) is some(reason) { fail reason }
+  @board = @board.after(move)
+  match @turn {
+    :mouse => {
+      @mouse_turns_left -= 1
+      @turn = :hunter
+    }
+    :hunter => @turn = :mouse
+  }
+}
