@@ -16,6 +16,10 @@ pub fn Game.new(board: Board, mouse_turns: Size) -> Game {
   Game { board, turn: :mouse, mouse_turns_left: mouse_turns }
 }
 
+pub fn Side.other(self) -> Side {
+  if self == :mouse { :hunter } else { :mouse }
+}
+
 pub table may_make(side: Side, move: Move) -> Bool {
   :mouse  | :gnaw(_, _) or :run(_) => true
   :hunter | :mend(_, _)            => true
@@ -49,11 +53,6 @@ pub fn Game.play(edit self, move: Move) {
 
   if @board.refusal(move) is some(reason) { fail reason }
   @board = @board.after(move)
-  match @turn {
-    :mouse => {
-      @mouse_turns_left -= 1
-      @turn = :hunter
-    }
-    :hunter => @turn = :mouse
-  }
+  if @turn == :mouse { @mouse_turns_left -= 1 }
+  @turn = @turn.other()
 }

@@ -1,0 +1,76 @@
+import random
+import ./game { Game }
+import ./samples { cheapest_cut_by_columns, cord, even_net, knot }
+import ./seam
+import ./weave
+
+fn woven(seed: u64) -> Board {
+  var rng = random.new(seed)
+  weave.new_board(edit rng)
+}
+
+test "the mouse runs to the one cord that frees the lion" {
+  var sample = even_net(4)
+  for name in ["c3-d3", "d2-d3", "d3-d4"] { sample.strands[cord(name)] = 0 }
+  board = Board { net: sample, strength: 4, mouse: knot("g3") }
+  expect choose_move(board, :mouse) == :gnaw(knot("e3"), cord("d3-e3"))
+}
+
+test "the hunter thickens the seam that the mouse is about to bite through" {
+  board = Board { net: even_net(2), strength: 8, mouse: knot("b3") }
+  expect freeing_bite(board) is not none
+  expect freeing_bite(board.after(choose_move(board, :hunter))) is none
+}
+
+test "both sides pass when there's nothing to do" {
+  expect choose_move(Board { net: even_net(0), strength: 0, mouse: 0 }, :mouse) == :pass
+  expect choose_move(Board { net: even_net(1), strength: 4, mouse: 0 }, :hunter) == :pass
+}
+
+test "the mouse frees the lion whenever the slow model finds a bite that does" {
+  var chances = 0
+  for seed in 0..20 {
+    start = woven(u64(seed))
+    spare = if seed < 15 { 0 } else { 1 }
+    board = Board { ..start, strength: seam.weakest(start.net).strands - spare, mouse: seed }
+    var can_free = false
+    for bitten in 0..cord_count {
+      for bite in bites_of(bitten) {
+        if board.refusal(bite) is not none { continue }
+        if cheapest_cut_by_columns(board.after(bite).net) < board.strength { can_free = true }
+      }
+    }
+
+    chosen = board.after(choose_move(board, :mouse))
+    expect (cheapest_cut_by_columns(chosen.net) < board.strength) == can_free
+    if can_free { chances += 1 }
+  }
+
+  expect 0 < chances < 20
+}
+
+// Returns how many turns the mouse takes to free the lion, or 20 if it can't in that many.
+fn turns_taken(seed: u64, player: fn(Board, Side) -> Move) -> Int {
+  var game = Game.new(woven(seed), 20)
+  while game.outcome() is none { game.play(player(game.board, game.turn)) }
+  20 - game.mouse_turns_left
+}
+
+fn total_turns(mouse_looks_ahead: Bool, hunter_looks_ahead: Bool) -> Int {
+  var total = 0
+  for seed in 0..8 {
+    total += turns_taken(u64(seed), (board, side) => {
+      looks_ahead = if side == :mouse { mouse_looks_ahead } else { hunter_looks_ahead }
+      if looks_ahead { return choose_move(board, side) }
+      search(board, side, 1, -F64.infinity(), F64.infinity()).move
+    })
+  }
+
+  total
+}
+
+test "looking ahead helps each side" {
+  set_time_limit(120s)
+  both = total_turns(true, true)
+  expect total_turns(true, false) < both < total_turns(false, true)
+}
