@@ -4,7 +4,7 @@
 // for as long as he can, so a game goes the same way whenever dawn is due.
 import ./board { Board, Move }
 import ./estimate
-import ./game { Side, may_make }
+import ./game { Game, Side, may_make }
 import ./grid { Cord, Knot, cord_count }
 import ./net { Net }
 
@@ -22,6 +22,16 @@ const escape_score = 1000.0
 
 // A higher score is better for the side that makes the move.
 data Choice { move: Move, score: F64 }
+
+// Plays for whichever side is to move, and returns the move.
+pub fn take_turn(edit game: Game) -> Move {
+  claim result == choose_move((old game).board, (old game).turn)
+  claim game.board == (old game).board.after(result)
+
+  move = choose_move(game.board, game.turn)
+  game.play(move) catch _ { panic("the computer only chooses legal moves") }
+  move
+}
 
 pub fn choose_move(board: Board, side: Side) -> Move {
   claim is_sensible(board, side, result)
