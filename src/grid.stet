@@ -51,6 +51,13 @@ pub fn column_name(column: Int) -> Char { Char(u8(Int('a') + column)) }
 
 pub fn knot_name(knot: Knot) -> Text { "{column_name(knot / rows)}{knot % rows + 1}" }
 
+pub fn knot_named(name: Str) -> Knot? {
+  [letter, digit] = name.bytes else return none
+  column = Int(letter) - Int('a')
+  row = Int(digit) - Int('1')
+  if 0 <= column < columns and 0 <= row < rows { knot_at(column, row) } else { none }
+}
+
 pub fn cord_name(cord: Cord) -> Text {
   "{knot_name(ends(cord).first)}-{knot_name(ends(cord).second)}"
 }

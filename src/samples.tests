@@ -2,7 +2,7 @@
 import ./grid { Cord, Knot }
 import ./net { Net, Strands }
 
-pub fn knot(name: Str) -> Knot { grid.knot_at(Int(name[0] - 'a'), Int(name[1] - '1')) }
+pub fn knot(name: Str) -> Knot { grid.knot_named(name) else panic("no knot is called {name}") }
 
 pub fn cord(name: Str) -> Cord {
   grid.cord_between(knot(name[..2]), knot(name[3..])) else panic("no cord is called {name}")

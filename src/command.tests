@@ -1,0 +1,41 @@
+import ./samples { cord, knot }
+
+test "a bite is made from the first knot that's named" {
+  expect parse(each("c2 c3", " C2-C3 ", "gnaw c2 c3")) == :move(:gnaw(knot("c2"), cord("c2-c3")))
+  expect parse("c3 c2") == :move(:gnaw(knot("c3"), cord("c2-c3")))
+}
+
+test "a mend names the cord that gives and then the one that gets" {
+  line = each("a1-a2 f5-g5", "a2 a1, g5 f5", "mend a1-a2 to f5-g5")
+  expect parse(line) == :move(:mend(cord("a1-a2"), cord("f5-g5")))
+}
+
+test "the other commands" {
+  expect parse("run to b4") == :move(:run(knot("b4")))
+  expect parse("pass") == :move(:pass)
+  expect parse("seam") == :seam and parse("hint") == :hint
+  expect parse(each("help", "?")) == :help
+  expect parse(each("quit", "Q")) == :quit
+}
+
+test "mistakes" {
+  expect parse(each("", "c2", "roar loudly", "c2 c3 c4", "é ü", "run")) fails :not_understood
+  expect parse(each("h1 g1", "a0 a1", "a5 a6", "run a11")) fails :no_such_knot
+  expect parse(each("a1 b2", "a1 a1", "a5 b1", "a1-a2 c1-c3")) fails :not_neighbors(_, _)
+}
+
+test "a move reads back as it's spelled" (bitten: Cord, other: Cord, to: Knot) {
+  ends = grid.ends(bitten)
+  moves: List<Move> = [
+    :gnaw(ends.first, bitten),
+    :gnaw(ends.second, bitten),
+    :run(to),
+    :mend(bitten, other),
+    :pass,
+  ]
+  for move in moves { expect parse(spell(move)) == :move(move) }
+}
+
+test "no line causes a panic" (line: Text) {
+  _ = parse(line) catch _ { return }
+}
