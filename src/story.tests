@@ -1,0 +1,57 @@
+import ./samples { cheapest_cut_by_columns, cord, even_net, knot }
+
+fn sample_board(strength: Int) -> Board {
+  var board = Board { net: even_net(2), strength, mouse: knot("d3") }
+  board.net.strands[cord("d3-e3")] = 0
+  board
+}
+
+fn last_lines(text: Str, count: Size) -> Text { text.lines().last_items(count).join("\n") }
+
+test "an escape shows the seam that tore" {
+  text = ending(sample_board(7), :escaped, :mouse)
+  expect text.contains("oxxx2xx(L)")
+  expect last_lines(text, 4) == """
+    The lion heaves, the net rips, and he bursts free!
+    The seam that tore (x): c3-d3 d2-d3 d3-d4.
+    The weakest seam has 6 strands, and the lion's strength is 7.
+    You win.
+    """
+  expect ending(sample_board(7), :escaped, :hunter).ends_with("You lose.")
+}
+
+test "the dawn shows the seam that held" {
+  text = ending(sample_board(6), :held, :hunter)
+  expect text.contains("o===2==(L)")
+  expect last_lines(text, 4) == """
+    Dawn breaks. The lion heaves once more, but the net holds.
+    The seam that held (= and H): c3-d3 d2-d3 d3-d4.
+    The weakest seam has 6 strands, and the lion's strength is 6.
+    You win.
+    """
+  expect ending(sample_board(6), :held, :mouse).ends_with("You lose.")
+}
+
+test "the cords that are listed are a cheapest cut, and cutting them frees the lion" (
+  board: Board,
+) {
+  listed = cord_list(board, seam.weakest(board.net))
+  var torn = board.net, strands = 0
+  if listed != "nothing but holes" {
+    for name in listed.words() { strands += replace(edit torn.strands[cord(name)], 0) }
+  }
+
+  expect strands == cheapest_cut_by_columns(board.net)
+  expect cheapest_cut_by_columns(torn) == 0
+}
+
+test "a bite says what's left of the cord" {
+  expect report(:mouse, :gnaw(knot("d3"), cord("c3-d3")), sample_board(6))
+    == "The mouse, at d3, gnaws c3-d3 down to 2."
+  expect report(:mouse, :gnaw(knot("d3"), cord("d3-e3")), sample_board(6))
+    == "The mouse, at d3, gnaws right through d3-e3."
+}
+
+test "the help fits an 80-column terminal" {
+  expect help(each(Side.all)).lines().all(line => line.size < 80)
+}
