@@ -108,6 +108,11 @@ pub fn refusal(reason: Refusal) -> Text {
   }
 }
 
+pub table wrong_side(player: Side) -> Str {
+  :mouse  => "A mouse can't mend. Name two knots, to gnaw the cord between them."
+  :hunter => "A hunter names two cords: one to borrow from, and one to mend."
+}
+
 pub fn mistake(reason: Mistake) -> Text {
   match reason {
     :not_understood => "I don't understand that. Type help to see the commands."
