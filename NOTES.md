@@ -12,3 +12,12 @@
 5. The computer plays by the same rules as I do, and its hunter never frees the lion himself.
 6. A move that's refused, or a line that I mistype, costs me nothing.
 7. The same seed gives the same net, and it's never lost before I've moved.
+
+## Other rules
+- A seed gives the same net for either side and at every level. The level only moves the dawn, and the computer always plays the same way.
+- Dawn is set by a rehearsal in which the computer plays itself, and only nets where the lion gets free on turn 10 to 14 are used. If that's turn T, a mouse player gets T turns on hard, T + 2 on normal and T + 5 on easy. A hunter player has to last T - 1, T - 2 or T - 4.
+- The weakest seam starts with three strands more than the lion's strength, and the mouse starts on the lion's middle knot.
+- The mouse may run over the lion and the stakes. If it gnaws through every cord at its knot, it's stranded there.
+- Of several equally weak seams, the one closest to the lion is shown.
+- Commands ignore case, hyphens, commas and the word "to", and a move may begin with `gnaw` or `mend`.
+- Quitting, or the end of the input, ends the game with no winner. The exit code is 0 then and after any game, 1 if the input can't be read, and 2 for a wrong option.

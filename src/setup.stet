@@ -12,8 +12,7 @@ import ./weave
 const shortest_rehearsal = 10
 const longest_rehearsal = 14
 
-// How many turns dawn is moved in the player's favor, from where only the computer's own standard
-// of play would win.
+// How many turns the player may do worse than the computer did in the rehearsal, and still win.
 pub table Level | mouse_grace: Int | hunter_grace: Int {
   easy          | 5                | 3
   normal        | 2                | 1
