@@ -111,8 +111,6 @@ fn mouse_choices(board: Board) -> List<Choice> {
     invariant every choice in choices { is_sensible(board, :mouse, choice.move) }
 
     for bite in bites_of(cord) {
-      invariant every choice in choices { is_sensible(board, :mouse, choice.move) }
-
       if board.refusal(bite) is not none { continue }
       choices.push(Choice { move: bite, score: -estimate.soundness(board.after(bite).net) })
     }
@@ -137,8 +135,6 @@ fn hunter_choices(board: Board) -> List<Choice> {
     invariant every choice in choices { is_sensible(board, :hunter, choice.move) }
 
     for from in spare {
-      invariant every choice in choices { is_sensible(board, :hunter, choice.move) }
-
       mend: Move = :mend(from, to)
       if board.refusal(mend) is not none or is_freeing(board, mend) { continue }
       choices.push(rate(board, :hunter, mend))

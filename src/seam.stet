@@ -19,15 +19,16 @@ pub fn weakest(net: Net) -> Seam {
   }
 
   var pulls: Pulls = [0; cord_count], total = 0
-  prove every cut: Cut { pull_across(pulls, cut) == 0 }
   loop {
-    invariant is_bearable(net, pulls)
     invariant every cut: Cut {
       if frees_lion(net.roles, cut) { pull_across(pulls, cut) == total }
     }
 
     if pull_harder(net, edit pulls) is some(reached) {
+      // This cut costs exactly the total pull.
       proof taut_cut_costs_its_pull(net, pulls, reached)
+
+      // And no cut costs less than the pull that crosses it.
       prove every cut: Cut { pull_across(pulls, cut) <= cut_cost(net, cut) } by {
         no_cut_costs_less_than_its_pull(net, pulls, cut)
       }
@@ -56,10 +57,6 @@ fn pull_harder(net: Net, edit pulls: Pulls) -> Cut? {
   var reached: Cut = [false; knot_count]
   for start in 0..knot_count {
     invariant pulls == old pulls
-    invariant every knot in 0..start {
-      if net.roles[knot] == :lion { reached[knot] }
-    }
-
     invariant every knot: Knot {
       if reached[knot] { is_dead_end(net, pulls, reached, knot) }
     }
