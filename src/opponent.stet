@@ -111,15 +111,11 @@ fn mouse_choices(board: Board) -> List<Choice> {
     invariant every choice in choices { is_sensible(board, :mouse, choice.move) }
 
     for bite in bites_of(cord) {
-      if board.refusal(bite) is not none { continue }
-      choices.push(Choice { move: bite, score: -estimate.soundness(board.after(bite).net) })
+      if board.refusal(bite) is none { choices.push(rate(board, :mouse, bite)) }
     }
   }
 
-  if choices.is_empty() {
-    return [Choice { move: :pass, score: -estimate.soundness(board.net) }]
-  }
-
+  if choices.is_empty() { choices.push(rate(board, :mouse, :pass)) }
   best_of(choices, bites_searched)
 }
 
