@@ -44,6 +44,7 @@ pub fn Game.play(edit self, move: Move) {
   claim fails == ((old @board).refusal(move) is not none)
   claim if fails { self == old self }
   claim if succeeds { @board == (old @board).after(move) and @turn != old @turn }
+  claim if succeeds and old @turn == :mouse { @mouse_turns_left == old @mouse_turns_left - 1 }
 
   // Whatever the hunter does, he neither makes rope nor brings the dawn sooner.
   claim if old @turn == :hunter {
