@@ -1,7 +1,5 @@
 // Where the knots and cords of every net lie, and what they're called.
 
-import arrays
-
 pub const columns = 7
 pub const rows = 5
 pub const knot_count = columns * rows
@@ -17,7 +15,7 @@ pub type Cord = Int where 0 <= it < cord_count
 pub data Ends { first: Knot, second: Knot }
 
 const across_count = (columns - 1) * rows
-const ends_by_cord: [Ends; cord_count] = arrays.filled_by(cord => work_out_ends(cord))
+const ends_by_cord: List<Ends> = List.filled_by(cord_count, cord => work_out_ends(cord))
 const cords_by_knot: List<List<Cord>> = List.filled_by(knot_count, knot => find_cords_at(knot))
 
 pub fn knot_at(column: Int, row: Int) -> Knot {
