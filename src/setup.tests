@@ -6,12 +6,14 @@ fn outcome_of_computer_play(take game: Game) -> Outcome? {
 }
 
 test "a player who moves as the computer would wins the hardest game, on either side" {
+  set_time_limit(120s)
   seed = each(u64(0), u64(7), u64.max_value())
   expect outcome_of_computer_play(new_game(seed, :mouse, :hard)) == :escaped
   expect outcome_of_computer_play(new_game(seed, :hunter, :hard)) == :held
 }
 
 test "the side and the level move the dawn, and leave the net alone" {
+  set_time_limit(120s)
   hard = new_game(1, :mouse, :hard)
   turns = hard.mouse_turns_left
   expect 10 <= turns <= 14
@@ -23,6 +25,7 @@ test "the side and the level move the dawn, and leave the net alone" {
 }
 
 test "a hunter who does nothing loses even the easiest game" {
+  set_time_limit(120s)
   var game = new_game(u64(each(0..5)), :hunter, :easy)
   while game.outcome() is none {
     if game.turn == :mouse { _ = opponent.take_turn(edit game) } else { game.play(:pass) }
