@@ -40,8 +40,21 @@ pub fn cords_at(knot: Knot) -> [Cord] {
   cords_by_knot[knot]
 }
 
-// Returns none unless the knots are neighbors.
+// The knots are side by side, or one is just above the other.
+pub spec fn are_neighbors(one: Knot, other: Knot) -> Bool {
+  (one / rows - other / rows).abs() + (one % rows - other % rows).abs() == 1
+}
+
+pub spec fn joins(cord: Cord, one: Knot, other: Knot) -> Bool {
+  (ends(cord).first == one and ends(cord).second == other)
+    or (ends(cord).first == other and ends(cord).second == one)
+}
+
 pub fn cord_between(one: Knot, other: Knot) -> Cord? {
+  // Neighbors are joined by exactly one cord, and no other knots are joined.
+  claim (result is not none) == are_neighbors(one, other)
+  claim every cord: Cord { (result == cord) == joins(cord, one, other) }
+
   cords_at(one).first_where(cord => far_end(cord, one) == other)
 }
 

@@ -19,3 +19,12 @@ test "knots are named by column and row" {
   expect knot_name(knot_at(6, 4)) == "g5"
   expect cord_between(knot_at(2, 2), knot_at(2, 1)).map(cord => cord_name(cord)) == "c2-c3"
 }
+
+test "every knot has the name that's drawn beside it, and is found by that name" {
+  for column, letter in "a b c d e f g".words().list() {
+    for row in 0..5 {
+      name = "{letter}{row + 1}"
+      expect knot_name(column * 5 + row) == name and knot_named(name) == column * 5 + row
+    }
+  }
+}
