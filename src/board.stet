@@ -72,6 +72,19 @@ fn Board.refusal_to_handle(self, cord: Cord) -> Refusal? {
 pub fn Board.after(self, move: Move) -> Board {
   proved require @refusal(move) is none
 
+  // The mouse ends up where it ran to, and only the cords that the move names are changed.
+  claim match move {
+    :gnaw(at, bitten) => result.mouse == at and every cord: Cord {
+      result.net.strands[cord] == @net.strands[cord] - if cord == bitten { 1 } else { 0 }
+    }
+    :run(to) => result.mouse == to and result.net == @net
+    :mend(from, to) => every cord: Cord {
+      result.net.strands[cord] - @net.strands[cord]
+        == if cord == from { -1 } else if cord == to { 1 } else { 0 }
+    }
+    :pass => result == self
+  }
+
   // A bite takes one strand, and nothing else changes the total.
   claim result.net.total_strands() == @net.total_strands() - if move is :gnaw(_, _) { 1 } else { 0 }
 

@@ -37,6 +37,12 @@ test "a bite moves the mouse and thins the cord" {
   expect bitten == Board { ..sample_board([("b2-c2", 1)]), mouse: knot("c2") }
 }
 
+test "a run moves only the mouse, and a pass changes nothing" {
+  board = sample_board([("d3-e3", 0), ("c2-c3", 1)])
+  expect board.after(:run(knot("c2"))) == Board { ..board, mouse: knot("c2") }
+  expect board.after(:pass) == board
+}
+
 test "the mouse has to be able to get its teeth on the cord" {
   board = sample_board([("d3-e3", 0)])
   expect board.refusal(:gnaw(knot("a3"), cord("a3-b3"))) == :too_far(knot("a3"))
