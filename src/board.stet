@@ -28,18 +28,54 @@ pub fn Board.is_lion_free(self) -> Bool {
   seam.weakest(@net).strands < @strength
 }
 
+// The rules as the player is told them. `refusal` is checked against this, so keep the two apart.
+pub spec fn Board.is_legal(self, move: Move) -> Bool {
+  match move {
+    :gnaw(at, cord) => @can_run_to(at) and grid.touches(cord, at) and @net.strands[cord] >= 1
+    :run(to) => @can_run_to(to)
+    :mend(from, to) => from != to
+      and @net.strands[from] >= 2
+      and 1 <= @net.strands[to] <= 3
+      and not grid.touches(from, @mouse)
+      and not grid.touches(to, @mouse)
+    :pass => true
+  }
+}
+
+spec fn Board.can_run_to(self, knot: Knot) -> Bool {
+  any halfway: Knot { @can_step(@mouse, halfway) and @can_step(halfway, knot) }
+}
+
+// In one step the mouse stays put, or crosses a cord that isn't a hole.
+spec fn Board.can_step(self, from: Knot, to: Knot) -> Bool {
+  from == to or any cord: Cord { grid.joins(cord, from, to) and @net.strands[cord] >= 1 }
+}
+
 // The mouse can stay where it is, or run along one or two cords.
 pub fn Board.is_in_reach(self, knot: Knot) -> Bool {
+  claim result == @can_run_to(knot)
+
+  // The far end of any cord at the mouse's knot will do as the halfway point.
+  prove every cord: Cord {
+    if grid.touches(cord, @mouse) and @net.strands[cord] > 0 {
+      @can_step(@mouse, grid.far_end(cord, @mouse))
+    }
+  }
+
   knot == @mouse or @is_tied(@mouse, knot) or grid.cords_at(@mouse).any(cord => {
     @net.strands[cord] > 0 and @is_tied(grid.far_end(cord, @mouse), knot)
   })
 }
 
 fn Board.is_tied(self, one: Knot, other: Knot) -> Bool {
+  claim (result or one == other) == @can_step(one, other)
+
   grid.cord_between(one, other) is some(cord) and @net.strands[cord] > 0
 }
 
 pub fn Board.refusal(self, move: Move) -> Refusal? {
+  claim (result is none) == @is_legal(move)
+
   match move {
     :gnaw(at, cord) => @refusal_to_gnaw(at, cord)
     :run(to) => if @is_in_reach(to) { none } else { :too_far(to) }

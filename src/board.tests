@@ -1,4 +1,4 @@
-import ./samples { cheapest_cut_by_columns, cord, even_net, knot }
+import ./samples { cheapest_cut_by_columns, cord, even_net, knot, ragged_net, reach_by_spreading }
 
 // Every cord has two strands but these, so the weakest seam has eight.
 fn sample_board(exceptions: [(Str, net.Strands)] = []) -> Board {
@@ -30,6 +30,26 @@ test "the mouse runs along at most two cords, and never over a hole" {
   }
 
   expect in_reach.join(" ") == "b3 c2 c3 c4 d2 d3 d4 d5 e2 e4"
+}
+
+test "from every knot, the mouse can run and gnaw just where the slow model says" (seed: u32) {
+  sample = ragged_net(seed)
+  for mouse in 0..grid.knot_count {
+    board = Board { net: sample, strength: 0, mouse }
+    for spot, is_reached in reach_by_spreading(sample, mouse) {
+      expect board.refusal(:run(spot)) == if is_reached { none } else { :too_far(spot) }
+      for bitten in grid.cords_at(spot) {
+        can_gnaw = is_reached and sample.strands[bitten] > 0
+        expect (board.refusal(:gnaw(spot, bitten)) is none) == can_gnaw
+      }
+    }
+  }
+}
+
+test "a mouse that gnaws through its last cord is stranded" {
+  board = Board { ..sample_board([("a1-a2", 0), ("a1-b1", 1)]), mouse: knot("c1") }
+  stranded = board.after(:gnaw(knot("a1"), cord("a1-b1")))
+  for spot in 0..grid.knot_count { expect stranded.is_in_reach(spot) == (spot == knot("a1")) }
 }
 
 test "a bite moves the mouse and thins the cord" {

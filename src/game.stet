@@ -41,7 +41,7 @@ pub fn Game.outcome(self) -> Outcome? {
 // Fails with the reason if the board refuses the move.
 pub fn Game.play(edit self, move: Move) {
   require @mouse_turns_left > 0, may_make(@turn, move)
-  claim fails == ((old @board).refusal(move) is not none)
+  claim fails == (not (old @board).is_legal(move))
   claim if fails { self == old self }
   claim if succeeds { @board == (old @board).after(move) and @turn != old @turn }
   claim if succeeds and old @turn == :mouse { @mouse_turns_left == old @mouse_turns_left - 1 }

@@ -27,6 +27,8 @@ pub fn knot_at(column: Int, row: Int) -> Knot {
 pub fn ends(cord: Cord) -> Ends { ends_by_cord[cord] }
 
 pub fn touches(cord: Cord, knot: Knot) -> Bool {
+  claim result == any other: Knot { joins(cord, knot, other) }
+
   ends(cord).first == knot or ends(cord).second == knot
 }
 

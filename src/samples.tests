@@ -1,4 +1,5 @@
-// Nets and a slow model for the tests to share.
+// Nets and slow models for the tests to share.
+import random
 import ./grid { Cord, Knot }
 import ./net { Net, Strands }
 
@@ -14,6 +15,31 @@ pub fn even_net(strands: Strands) -> Net {
   sample.roles[knot("d3")] = :lion
   for name in ["a1", "a5", "g1", "g5"] { sample.roles[knot(name)] = :stake }
   sample
+}
+
+// The lion and the stakes are as in `even_net`, and about one cord in five is a hole.
+pub fn ragged_net(seed: u32) -> Net {
+  var rng = random.new(seed), sample = even_net(0)
+  for edit strands in sample.strands { strands = rng.between(0, 4) }
+  sample
+}
+
+// Says of each knot whether the mouse can get there, by spreading along every cord twice.
+pub fn reach_by_spreading(sample: Net, mouse: Knot) -> [Bool; grid.knot_count] {
+  var reached = [false; grid.knot_count]
+  reached[mouse] = true
+  for _ in 0..2 {
+    earlier = reached
+    for path, strands in sample.strands {
+      ends = grid.ends(path)
+      if strands > 0 and (earlier[ends.first] or earlier[ends.second]) {
+        reached[ends.first] = true
+        reached[ends.second] = true
+      }
+    }
+  }
+
+  reached
 }
 
 // Finds the cost of the cheapest cut with no flows, by trying every way to split each column.

@@ -1,5 +1,4 @@
-import random
-import ./samples { cheapest_cut_by_columns, cord, even_net, knot }
+import ./samples { cheapest_cut_by_columns, cord, even_net, knot, ragged_net }
 
 test "the weakest seam of an even net is the ring around the lion" {
   seam = weakest(even_net(3))
@@ -27,7 +26,6 @@ test "matches the slow model on any net" (sample: Net) {
 }
 
 test "matches the slow model when the stakes are far from the lion" (seed: u32) {
-  var rng = random.new(seed), sample = even_net(0)
-  for edit strands in sample.strands { strands = rng.between(0, 4) }
+  sample = ragged_net(seed)
   expect weakest(sample).strands == cheapest_cut_by_columns(sample)
 }
