@@ -6,7 +6,7 @@ import ./board { Board, Move }
 import ./estimate
 import ./game { Game, Side, may_make }
 import ./grid { Cord, Knot, cord_count }
-import ./net { Net }
+import ./net { Cut, Net, cut_cost, frees_lion }
 
 // Both searches end on a move by the mouse, so that they see the bite that follows a mend.
 const mouse_plies = 3
@@ -28,6 +28,15 @@ pub fn take_turn(edit game: Game) -> Move {
   claim result == choose_move((old game).board, (old game).turn)
   claim game.board == (old game).board.after(result)
 
+  // The mouse never misses a win, even on its last turn, and the hunter never ends the game.
+  claim every at: Knot, cord: Cord {
+    if (old game).turn == :mouse and is_freeing((old game).board, :gnaw(at, cord)) {
+      game.outcome() == :escaped
+    }
+  }
+
+  claim if (old game).turn == :hunter and (old game).outcome() is none { game.outcome() is none }
+
   move = choose_move(game.board, game.turn)
   game.play(move) catch _ { panic("the computer only chooses legal moves") }
   move
@@ -38,7 +47,9 @@ pub fn choose_move(board: Board, side: Side) -> Move {
 
   // If any bite would free the lion, the mouse takes one that does.
   claim every at: Knot, cord: Cord {
-    if side == :mouse and is_freeing(board, :gnaw(at, cord)) { is_freeing(board, result) }
+    if side == :mouse and is_freeing(board, :gnaw(at, cord)) {
+      result is :gnaw(_, _) and is_freeing(board, result)
+    }
   }
 
   plies = if side == :mouse { mouse_plies } else { hunter_plies }
@@ -49,11 +60,17 @@ pub fn choose_move(board: Board, side: Side) -> Move {
 // The move is legal, and if it's the hunter's, it doesn't let a held lion go.
 pub spec fn is_sensible(board: Board, side: Side, move: Move) -> Bool {
   may_make(side, move)
-    and board.refusal(move) is none
+    and board.is_legal(move)
     and (side == :mouse or board.is_lion_free() or not board.after(move).is_lion_free())
 }
 
 pub fn is_freeing(board: Board, move: Move) -> Bool {
+  // The search and its claims both call this, so they'd agree even if it missed a move.
+  claim result
+    == (board.is_legal(move) and any cut: Cut {
+      frees_lion(board.net.roles, cut) and cut_cost(board.after(move).net, cut) < board.strength
+    })
+
   board.refusal(move) is none and board.after(move).is_lion_free()
 }
 

@@ -1,6 +1,6 @@
 import random
 import ./game { Game }
-import ./samples { cheapest_cut_by_columns, cord, even_net, knot }
+import ./samples { cheapest_cut_by_columns, cord, even_net, knot, ragged_net, reach_by_spreading }
 import ./seam
 import ./weave
 
@@ -47,6 +47,38 @@ test "the mouse frees the lion whenever the slow model finds a bite that does" {
   }
 
   expect 0 < chances < 20
+}
+
+// The models say which bites are legal and what they do, so this doesn't take the board's word.
+test "from every knot, the mouse takes a freeing bite if one is in reach" {
+  set_time_limit(120s)
+  sample = ragged_net(u32(each(0..4)))
+  strength = cheapest_cut_by_columns(sample)
+  var freeing = List<Move>(), chances = 0
+  for bitten, strands in sample.strands {
+    if strands == 0 { continue }
+    var thinned = copy sample
+    thinned.strands[bitten] -= 1
+    if cheapest_cut_by_columns(thinned) >= strength { continue }
+    for at in [grid.ends(bitten).first, grid.ends(bitten).second] {
+      freeing.push(:gnaw(at, bitten))
+    }
+  }
+
+  for mouse in 0..grid.knot_count {
+    reached = reach_by_spreading(sample, mouse)
+    in_reach = freeing.filter(bite => bite is :gnaw(at, _) and reached[at])
+    var game = Game.new(Board { net: sample, strength, mouse }, 1)
+    move = take_turn(edit game)
+    if in_reach.is_empty() {
+      expect game.outcome() == :held
+    } else {
+      expect in_reach.has(move) and game.outcome() == :escaped
+      chances += 1
+    }
+  }
+
+  expect 0 < chances < grid.knot_count
 }
 
 // Returns how many turns the mouse takes to free the lion, or 20 if it can't in that many.
