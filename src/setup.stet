@@ -4,7 +4,7 @@
 // rehearses each net against itself, and dawn is set by how long that took.
 import random
 import ./board { Board }
-import ./game { Game, Side }
+import ./game { Game, Outcome, Side }
 import ./opponent
 import ./weave
 
@@ -23,6 +23,9 @@ pub fn new_game(seed: u64, player: Side, level: Level) -> Game {
   // Nobody has won or lost before the first move.
   claim result.outcome() is none
 
+  // A player who moves as the computer would is going to win.
+  claim forecast(result.board, result.turn, result.mouse_turns_left) == goal(player)
+
   var rng = random.new(seed)
   loop {
     board = weave.new_board(edit rng)
@@ -39,7 +42,65 @@ pub fn new_game(seed: u64, player: Side, level: Level) -> Game {
 
 // Returns the turn on which the lion gets free, or none if that takes too long.
 fn rehearse(board: Board) -> Int? {
+  claim if result is some(turns) {
+    every night: Size {
+      forecast(board, :mouse, night) == if night >= turns { :escaped } else { :held }
+    }
+  }
+
   var game = Game.new(board, longest_rehearsal)
-  while game.outcome() is none { _ = opponent.take_turn(edit game) }
+  while game.outcome() is none {
+    invariant game.mouse_turns_left <= longest_rehearsal
+
+    // The net has held for any shorter night, and a longer one has come to this same board.
+    invariant every night: Size { has_gone_alike(board, night, game) }
+
+    _ = opponent.take_turn(edit game)
+  }
+
   if game.outcome() == :escaped { longest_rehearsal - game.mouse_turns_left } else { none }
+}
+
+// How the game ends if the computer chooses every move, or none if it never comes up with one.
+pub spec fn forecast(board: Board, side: Side, mouse_turns: Int) -> Outcome? {
+  decreases (max(mouse_turns, 0), if side == :hunter { 1 } else { 0 })
+
+  if board.is_lion_free() { return :escaped }
+  if mouse_turns <= 0 { return :held }
+  has_move = opponent.choose_move(board, side) returns _
+  if not has_move { return none }
+  next = board.after(opponent.choose_move(board, side))
+  forecast(next, side.other(), if side == :mouse { mouse_turns - 1 } else { mouse_turns })
+}
+
+pub spec fn goal(player: Side) -> Outcome {
+  if player == :mouse { :escaped } else { :held }
+}
+
+spec fn has_gone_alike(start: Board, night: Int, rehearsal: Game) -> Bool {
+  played = longest_rehearsal - rehearsal.mouse_turns_left
+  forecast(start, :mouse, night)
+    == if night < played {
+      :held
+    } else {
+      forecast(rehearsal.board, rehearsal.turn, night - played)
+    }
+}
+
+// Plays a real game by its hints. The program never calls this, but it's proved for every seed.
+pub fn following_hints_wins(seed: u64, player: Side, level: Level) -> Bool {
+  claim succeeds and result
+
+  var game = new_game(seed, player, level)
+  while game.outcome() is none {
+    invariant forecast(game.board, game.turn, game.mouse_turns_left) == goal(player)
+
+    if game.turn == player {
+      game.play(opponent.choose_move(game.board, game.turn))
+    } else {
+      _ = opponent.take_turn(edit game)
+    }
+  }
+
+  game.outcome() == if player == :mouse { :escaped } else { :held }
 }

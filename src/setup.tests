@@ -33,3 +33,8 @@ test "a hunter who does nothing loses even the easiest game" {
 
   expect game.outcome() == :escaped
 }
+
+test "following every hint wins the easier games too" {
+  set_time_limit(120s)
+  expect following_hints_wins(3, each(Side.all), each(Level.easy, Level.normal))
+}
