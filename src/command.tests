@@ -24,15 +24,19 @@ test "mistakes" {
   expect parse(each("a1 b2", "a1 a1", "a5 b1", "a1-a2 c1-c3")) fails :not_neighbors(_, _)
 }
 
-test "a move reads back as it's spelled" (bitten: Cord, other: Cord, to: Knot) {
-  ends = grid.ends(bitten)
-  moves: List<Move> = [
-    :gnaw(ends.first, bitten),
-    :gnaw(ends.second, bitten),
-    :run(to),
-    :mend(bitten, other),
-    :pass,
-  ]
+// A hint is only as good as its spelling, so this tries every move that one could name.
+test "every move reads back as it's spelled" {
+  var moves: List<Move> = [:pass]
+  for at in 0..grid.knot_count {
+    moves.push(:run(at))
+    for bitten in grid.cords_at(at) { moves.push(:gnaw(at, bitten)) }
+  }
+
+  for from in 0..grid.cord_count {
+    for to in 0..grid.cord_count { moves.push(:mend(from, to)) }
+  }
+
+  expect moves.size == 1 + 35 + 2 * 58 + 58 * 58
   for move in moves { expect parse(spell(move)) == :move(move) }
 }
 

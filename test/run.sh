@@ -19,7 +19,7 @@ expect_text() {
 }
 
 mkfifo answers
-for seed in 1 2 18446744073709551615; do
+for seed in $(seq 0 19) 18446744073709551615; do
   for side in mouse hunter; do
     "$PROGRAM" --seed $seed --side $side --level hard < answers | follow_hints > answers 3> $side
     expect_text $side 'You win.'
