@@ -20,23 +20,34 @@ pub table Level | mouse_grace: Int | hunter_grace: Int {
 }
 
 pub fn new_game(seed: u64, player: Side, level: Level) -> Game {
-  // Nobody has won or lost before the first move.
-  claim result.outcome() is none
+  // Nobody has won or lost before the first move, which is the mouse's.
+  claim result.outcome() is none and result.turn == :mouse
 
   // A player who moves as the computer would is going to win.
   claim forecast(result.board, result.turn, result.mouse_turns_left) == goal(player)
 
+  (board, turns) = find_close_board(seed)
+  night = match player {
+    :mouse => turns + level.mouse_grace
+    :hunter => turns - 1 - level.hunter_grace
+  }
+
+  Game.new(board, night)
+}
+
+pub proof fn only_the_seed_decides_the_net(seed: u64, player: Side, level: Level) {
+  claim if new_game(seed, player, level) returns game {
+    if new_game(seed, :mouse, :hard) returns other { game.board == other.board }
+  }
+}
+
+// Returns the board, and the turn on which the lion got free in its rehearsal.
+fn find_close_board(seed: u64) -> (Board, Int) {
   var rng = random.new(seed)
   loop {
     board = weave.new_board(edit rng)
     turns = rehearse(board) else continue
-    if turns < shortest_rehearsal { continue }
-    night = match player {
-      :mouse => turns + level.mouse_grace
-      :hunter => turns - 1 - level.hunter_grace
-    }
-
-    return Game.new(board, night)
+    if turns >= shortest_rehearsal { return (board, turns) }
   }
 }
 

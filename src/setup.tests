@@ -1,4 +1,5 @@
 import ./game { Outcome }
+import ./picture
 
 fn outcome_of_computer_play(take game: Game) -> Outcome? {
   while game.outcome() is none { _ = opponent.take_turn(edit game) }
@@ -37,4 +38,30 @@ test "a hunter who does nothing loses even the easiest game" {
 test "following every hint wins the easier games too" {
   set_time_limit(120s)
   expect following_hints_wins(3, each(Side.all), each(Level.easy, Level.normal))
+}
+
+// Nets are chosen by rehearsal, so even a change to the opponent can spoil a seed that was passed
+// on.
+test "a seed gives the net that it always has" {
+  set_time_limit(120s)
+  expect picture.of_board(new_game(3, :mouse, :hard).board) == """
+         a       b       c       d       e       f       g
+     1   o---2---o---3---o---2---o---1---o---3---#---3---o
+         |       |               |       |       |       |
+         4       2               3       2       4       3
+         |       |               |       |       |       |
+     2   #---3---o---1---o       o---3---o---1---o---1---o
+         |       |       |       |       |       |       |
+         3       2       3       3       4       2       2
+         |       |       |       |       |       |       |
+     3   o---3---o---3---L---4--(L)--3---L---3---o---3---o
+         |       |       |       | <:3~  |       |       |
+         2       3       4       4       3       2       1
+         |       |       |       |       |       |       |
+     4   o---3---o---3---o---2---o---3---o---2---o       o
+         |       |       |       |       |       |       |
+         3       2       2       1       1       4       3
+         |       |       |       |       |       |       |
+     5   #---4---o---2---o---1---o---2---o---4---#---4---o
+    """
 }
