@@ -27,6 +27,9 @@ fn main() -> u8 {
 }
 
 fn run(options: Options) {
+  // The ending tells of an escape exactly when the lion is free of the net that it shows.
+  claim before story.ending(board, outcome, _) { (outcome == :escaped) == board.is_lion_free() }
+
   var input = io.stdin()
   Console.print(story.title)
   player = options.side else ask_side(edit input) else return
@@ -68,6 +71,15 @@ fn ask_side(edit input: io.Reader) -> Side? {
 
 // Asks until the player has made a move, and returns it. Returns none if the player quits.
 fn take_turn(edit game: Game, edit input: io.Reader) -> Move? {
+  proved require game.outcome() is none
+
+  // Whatever else is typed, the game changes by one legal move or not at all.
+  claim if succeeds and result is some(move) {
+    game.follows(old game, move)
+  } else {
+    game == old game
+  }
+
   Console.print("\n{story.position(game)}")
   loop {
     line = try ask(story.prompt(game.turn), edit input)

@@ -25,8 +25,9 @@ data Choice { move: Move, score: F64 }
 
 // Plays for whichever side is to move, and returns the move.
 pub fn take_turn(edit game: Game) -> Move {
+  proved require game.outcome() is none
   claim result == choose_move((old game).board, (old game).turn)
-  claim game.board == (old game).board.after(result)
+  claim game.follows(old game, result)
 
   // The mouse never misses a win, even on its last turn, and the hunter never ends the game.
   claim every at: Knot, cord: Cord {
