@@ -11,11 +11,17 @@ pub data Seam { cut: Cut, strands: Int }
 // The pull that each cord carries from its first end to its second, or if negative, the other way.
 type Pulls = [Int; cord_count]
 
-// If several seams are equally weak, this returns the one that's closest to the lion.
 pub fn weakest(net: Net) -> Seam {
   claim frees_lion(net.roles, result.cut) and result.strands == cut_cost(net, result.cut)
   claim every cut: Cut {
     if frees_lion(net.roles, cut) { result.strands <= cut_cost(net, cut) }
+  }
+
+  // If several seams are equally weak, this returns the one that's closest to the lion.
+  claim every cut: Cut {
+    if frees_lion(net.roles, cut) and cut_cost(net, cut) == result.strands {
+      is_within(result.cut, cut)
+    }
   }
 
   var pulls: Pulls = [0; cord_count], total = 0
@@ -31,6 +37,13 @@ pub fn weakest(net: Net) -> Seam {
       // And no cut costs less than the pull that crosses it.
       prove every cut: Cut { pull_across(pulls, cut) <= cut_cost(net, cut) } by {
         no_cut_costs_less_than_its_pull(net, pulls, cut)
+      }
+
+      // Any cut that's as cheap is taut too, so the search can't have crossed it.
+      prove every cut: Cut {
+        if pull_across(pulls, cut) == cut_cost(net, cut) { is_taut(net, pulls, cut) }
+      } by {
+        cut_that_costs_its_pull_is_taut(net, pulls, cut)
       }
 
       return Seam { cut: reached, strands: total }
@@ -54,8 +67,11 @@ fn pull_harder(net: Net, edit pulls: Pulls) -> Cut? {
     }
   }
 
+  claim if result is some(reached) { is_within_taut_cuts(net, pulls, reached) }
+
   var reached: Cut = [false; knot_count]
   for start in 0..knot_count {
+    invariant is_within_taut_cuts(net, pulls, reached)
     invariant pulls == old pulls
     invariant every knot: Knot {
       if reached[knot] { is_dead_end(net, pulls, reached, knot) }
@@ -96,6 +112,13 @@ fn lead_to_stake(net: Net, from: Knot, edit pulls: Pulls, edit reached: Cut) -> 
     }
   }
 
+  // A search that fails has crossed no taut cut.
+  claim every cut: Cut {
+    if not result and is_taut(net, pulls, cut) and cut[from] and is_within(old reached, cut) {
+      is_within(reached, cut)
+    }
+  }
+
   if net.roles[from] == :stake { return true }
   reached[from] = true
   cords = grid.cords_at(from)
@@ -108,6 +131,12 @@ fn lead_to_stake(net: Net, from: Knot, edit pulls: Pulls, edit reached: Cut) -> 
     invariant every knot: Knot {
       if knot != from and reached[knot] and not (old reached)[knot] {
         is_dead_end(net, pulls, reached, knot)
+      }
+    }
+
+    invariant every cut: Cut {
+      if is_taut(net, pulls, cut) and cut[from] and is_within(old reached, cut) {
+        is_within(reached, cut)
       }
     }
 
@@ -131,6 +160,21 @@ fn lead_to_stake(net: Net, from: Knot, edit pulls: Pulls, edit reached: Cut) -> 
   }
 
   false
+}
+
+spec fn is_within(inner: Cut, outer: Cut) -> Bool {
+  every knot: Knot { not inner[knot] or outer[knot] }
+}
+
+// Every strand that the cut severs is pulled away from the lion.
+spec fn is_taut(net: Net, pulls: Pulls, cut: Cut) -> Bool {
+  every cord: Cord { pull_out(pulls, cut, cord) == strands_broken(net, cut, cord) }
+}
+
+spec fn is_within_taut_cuts(net: Net, pulls: Pulls, reached: Cut) -> Bool {
+  every cut: Cut {
+    if frees_lion(net.roles, cut) and is_taut(net, pulls, cut) { is_within(reached, cut) }
+  }
 }
 
 spec fn is_bearable(net: Net, pulls: Pulls) -> Bool {
@@ -197,4 +241,9 @@ proof fn taut_cut_costs_its_pull(net: Net, pulls: Pulls, cut: Cut) {
     cord => pull_out(pulls, cut, cord),
     cord => strands_broken(net, cut, cord),
   )
+}
+
+proof fn cut_that_costs_its_pull_is_taut(net: Net, pulls: Pulls, cut: Cut) {
+  require is_bearable(net, pulls), pull_across(pulls, cut) == cut_cost(net, cut)
+  claim is_taut(net, pulls, cut)
 }

@@ -16,6 +16,14 @@ test "a seam can be in several pieces, far from the lion" {
   expect weakest(sample).cut.count(with_lion => not with_lion) == 4
 }
 
+test "of equally weak seams, the one closest to the lion is found" {
+  var sample = even_net(0)
+  sample.strands[cord("d3-e3")] = 2
+  for name in ["e3-f3", "f3-g3", "g3-g4", "g4-g5"] { sample.strands[cord(name)] = 1 }
+  cut = weakest(sample).cut
+  expect cut.count(with_lion => with_lion) == 2 and cut[knot("d3")] and cut[knot("e3")]
+}
+
 test "a net with no rope, or no stakes, holds nothing" {
   expect weakest(even_net(0)).strands == 0
   expect weakest(Net { ..even_net(4), roles: [:lion; knot_count] }).strands == 0
