@@ -28,6 +28,8 @@ pub spec fn frees_lion(roles: [Role; knot_count], cut: Cut) -> Bool {
 
 // The number of strands that have to break.
 pub spec fn cut_cost(net: Net, cut: Cut) -> Int {
+  claim 0 <= result <= max_strands * cord_count
+
   range_list(0, cord_count).sum(cord => strands_broken(net, cut, cord))
 }
 

@@ -6,7 +6,7 @@ import ./board { Board, Move }
 import ./estimate
 import ./game { Game, Side, may_make }
 import ./grid { Cord, Knot, cord_count }
-import ./net { Cut, Net, cut_cost, frees_lion }
+import ./net { Cut, Net, cut_cost, frees_lion, max_strands }
 
 // Both searches end on a move by the mouse, so that they see the bite that follows a mend.
 const mouse_plies = 3
@@ -44,6 +44,8 @@ pub fn take_turn(edit game: Game) -> Move {
 }
 
 pub fn choose_move(board: Board, side: Side) -> Move {
+  claim terminates
+  claim never panics except ["deep recursion"]
   claim is_sensible(board, side, result)
 
   // If any bite would free the lion, the mouse takes one that does.
@@ -101,6 +103,7 @@ fn bites_of(cord: Cord) -> [Move; 2] {
 
 // Scores at or below `floor`, or at or above `ceiling`, are only bounds.
 fn search(board: Board, side: Side, plies: Int, floor: F64, ceiling: F64) -> Choice {
+  proved require plies >= 1
   claim is_sensible(board, side, result.move)
 
   if side == :mouse and freeing_bite(board) is some(bite) {
@@ -122,6 +125,7 @@ fn search(board: Board, side: Side, plies: Int, floor: F64, ceiling: F64) -> Cho
 }
 
 fn mouse_choices(board: Board) -> List<Choice> {
+  claim not result.is_empty()
   claim every choice in result { is_sensible(board, :mouse, choice.move) }
 
   var choices = List<Choice>()
@@ -140,6 +144,7 @@ fn mouse_choices(board: Board) -> List<Choice> {
 // There are thousands of mends, so this pairs the cords that most need a strand with those that can
 // best spare one.
 fn hunter_choices(board: Board) -> List<Choice> {
+  claim not result.is_empty()
   claim every choice in result { is_sensible(board, :hunter, choice.move) }
 
   needy = best_cords(board.net, 1, cords_to_thicken, cord => board.refusal_to_thicken(cord) is none)
@@ -168,6 +173,10 @@ fn rate(board: Board, side: Side, move: Move) -> Choice {
 
 // Returns the cords that leave the soundest net when their strands change by that much.
 fn best_cords(net: Net, change: Int, count: Size, is_allowed: fn(Cord) -> Bool) -> List<Cord> {
+  proved require every cord: Cord {
+    if is_allowed(cord) { 0 <= net.strands[cord] + change <= max_strands }
+  }
+
   var scored = List<(Cord, F64)>()
   for cord in 0..cord_count {
     if not is_allowed(cord) { continue }

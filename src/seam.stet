@@ -12,6 +12,8 @@ pub data Seam { cut: Cut, strands: Int }
 type Pulls = [Int; cord_count]
 
 pub fn weakest(net: Net) -> Seam {
+  claim terminates
+  claim never panics except ["deep recursion"]
   claim frees_lion(net.roles, result.cut) and result.strands == cut_cost(net, result.cut)
   claim every cut: Cut {
     if frees_lion(net.roles, cut) { result.strands <= cut_cost(net, cut) }
@@ -25,7 +27,11 @@ pub fn weakest(net: Net) -> Seam {
   }
 
   var pulls: Pulls = [0; cord_count], total = 0
+
+  // The pull can't grow past the cost of any one cut, such as the one that takes only the lion.
+  spec around_lion = lion_alone(net)
   loop {
+    decreases cut_cost(net, around_lion) - total
     invariant every cut: Cut {
       if frees_lion(net.roles, cut) { pull_across(pulls, cut) == total }
     }
@@ -49,6 +55,7 @@ pub fn weakest(net: Net) -> Seam {
       return Seam { cut: reached, strands: total }
     }
 
+    proof no_cut_costs_less_than_its_pull(net, pulls, around_lion)
     total += 1
   }
 }
@@ -87,6 +94,7 @@ fn pull_harder(net: Net, edit pulls: Pulls) -> Cut? {
 // Searches depth first for a way with some slack in every cord, and adds a unit of pull along it.
 fn lead_to_stake(net: Net, from: Knot, edit pulls: Pulls, edit reached: Cut) -> Bool {
   proved require is_bearable(net, pulls), not reached[from]
+  decreases reached.count(is_reached => not is_reached)
   claim is_bearable(net, pulls)
   claim every knot: Knot {
     if (old reached)[knot] { reached[knot] }
@@ -160,6 +168,14 @@ fn lead_to_stake(net: Net, from: Knot, edit pulls: Pulls, edit reached: Cut) -> 
   }
 
   false
+}
+
+spec fn lion_alone(net: Net) -> Cut {
+  claim frees_lion(net.roles, result)
+
+  var cut: Cut = [false; knot_count]
+  for knot in 0..knot_count { cut[knot] = net.roles[knot] == :lion }
+  cut
 }
 
 spec fn is_within(inner: Cut, outer: Cut) -> Bool {
