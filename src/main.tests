@@ -26,6 +26,24 @@ test "a hunter who only waits loses the lion" with scenarios {
   })
 }
 
+test "a hunter who borrows rope that the net can't spare loses at once" with scenarios {
+  with_program(() => {
+    output = play("--side hunter", "pass\npass\ne3-f3 a1-b1\npass\n")
+    expect output.contains("The hunter takes a strand from e3-f3, and adds it to a1-b1.")
+    expect output.count("The mouse, at") == 3 and output.count("The hunter waits.") == 2
+    expect output.contains("The seam that tore")
+    expect output.ends_with("has 18 strands, and the lion's strength is 19.\nYou lose.\n")
+  })
+}
+
+test "a run moves the mouse, and uses up its turn" with scenarios {
+  with_program(() => {
+    output = play("--level hard", "m\nrun b3\nrun a2\n")
+    expect output.contains("The mouse runs to b3.")
+    expect output.contains("The mouse is at a2, with 9 turns left")
+  })
+}
+
 test "the player is asked for a side until they name one" with scenarios {
   with_program(() => {
     output = play("", "lion\n Hunter\r\n")
@@ -38,6 +56,7 @@ test "quitting, or the end of the input, ends the game with no winner" with scen
   with_program(() => {
     expect play("--side mouse", "quit\npass\n") == play("--side mouse", "")
     expect play("--side mouse", "").ends_with("You slip away into the night.\n")
+    expect play("", "quit\nmouse\n") == play("", "")
     expect play("", "").ends_with("the mouse or the hunter?\n")
   })
 }
@@ -58,6 +77,22 @@ test "mistakes, refused moves and questions cost nothing" with scenarios {
     expect output.contains("A mouse can't mend.")
     expect output.contains("The weakest seam (= and H): ") and output.contains("Try: ")
     expect after_first_bite(output) == after_first_bite(play("--side mouse", "c3 c2\n"))
+  })
+}
+
+test "each refused mend is explained, and costs nothing" with scenarios {
+  with_program(() => {
+    refusals = [
+      ("a1-b1 a1-b1", "The strand has to go to a different cord."),
+      ("a1-b1 c1-c2", "There's only a hole at c1-c2."),
+      ("a1-b1 b3-c3", "The mouse is at one end of b3-c3, and would bite you."),
+      ("d1-e1 a1-b1", "You can't take the last strand of d1-e1."),
+      ("a1-b1 a1-a2", "The knots of a1-a2 can't hold more than 4 strands."),
+    ]
+    typed = refusals.map(((line, _)) => "{line}\n").join("")
+    answers = refusals.map(((_, answer)) => "{answer}\n{story.prompt(:hunter)}\n").join("")
+    expect play("--side hunter", "{typed}pass\n")
+      == play("--side hunter", "pass\n").replace("The hunter waits.", "{answers}The hunter waits.")
   })
 }
 

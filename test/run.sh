@@ -37,3 +37,9 @@ diff first second
 # A huge line, or one that isn't text, is only a mistake.
 { head -c 10000000 /dev/zero | tr '\0' x; printf '\n\377\376\n'; } | "$PROGRAM" --side mouse > out
 [ "$(grep -c "I don't understand" out)" = 2 ]
+
+# Input that can't be read, such as a folder, exits with 1.
+code=0
+"$PROGRAM" < . > out 2> errors || code=$?
+[ $code = 1 ]
+expect_text errors 'mouse-net: '
