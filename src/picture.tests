@@ -1,4 +1,4 @@
-import ./samples { cord, even_net, knot }
+import ./samples { cord, even_net, knot, ragged_net }
 import ./seam
 
 fn sample_board() -> Board {
@@ -11,6 +11,28 @@ fn sample_board() -> Board {
 test "any board can be drawn, with or without its seam" (board: Board, style: SeamStyle) {
   expect of_board(board).contains("<:3~")
   expect of_seam(board, seam.weakest(board.net).cut, style).lines().size == 18
+}
+
+test "each cord shows its strands, and is marked exactly if it's in the seam" (
+  seed: u32,
+  spot: Knot,
+) {
+  board = Board { net: ragged_net(seed), strength: 0, mouse: spot }
+  weakest = seam.weakest(board.net)
+  lines = of_seam(board, weakest.cut, :torn).lines().map(line => line.pad_end(60))
+  var marked_strands = 0
+  for drawn, strands in board.net.strands {
+    (first, second) = (grid.ends(drawn).first, grid.ends(drawn).second)
+    x = 5 + 4 * (first / 5 + second / 5)
+    y = 1 + 2 * (first % 5 + second % 5)
+    expect lines[y][x..x + 1].to_int() == if strands > 0 { strands } else { none }
+
+    mark = if second == first + 1 { lines[y - 1][x] } else { lines[y][x - 1] }
+    expect (mark == 'x') == (strands > 0 and weakest.cut[first] != weakest.cut[second])
+    if mark == 'x' { marked_strands += strands }
+  }
+
+  expect marked_strands == weakest.strands
 }
 
 test "the net shows its strands, holes, stakes, lion and mouse" {
