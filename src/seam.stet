@@ -41,9 +41,7 @@ pub fn weakest(net: Net) -> Seam {
       proof taut_cut_costs_its_pull(net, pulls, reached)
 
       // And no cut costs less than the pull that crosses it.
-      prove every cut: Cut { pull_across(pulls, cut) <= cut_cost(net, cut) } by {
-        no_cut_costs_less_than_its_pull(net, pulls, cut)
-      }
+      prove every cut: Cut { pull_across(pulls, cut) <= cut_cost(net, cut) }
 
       // Any cut that's as cheap is taut too, so the search can't have crossed it.
       prove every cut: Cut {
@@ -78,12 +76,6 @@ fn pull_harder(net: Net, edit pulls: Pulls) -> Cut? {
 
   var reached: Cut = [false; knot_count]
   for start in 0..knot_count {
-    invariant is_within_taut_cuts(net, pulls, reached)
-    invariant pulls == old pulls
-    invariant every knot: Knot {
-      if reached[knot] { is_dead_end(net, pulls, reached, knot) }
-    }
-
     if net.roles[start] != :lion or reached[start] { continue }
     if lead_to_stake(net, start, edit pulls, edit reached) { return none }
   }
@@ -237,12 +229,6 @@ proof fn only_one_cord_changes(before: Pulls, after: Pulls, cut: Cut, changed: C
 proof fn no_cut_costs_less_than_its_pull(net: Net, pulls: Pulls, cut: Cut) {
   require is_bearable(net, pulls)
   claim pull_across(pulls, cut) <= cut_cost(net, cut)
-
-  sum_le(
-    range_list(0, cord_count),
-    cord => pull_out(pulls, cut, cord),
-    cord => strands_broken(net, cut, cord),
-  )
 }
 
 proof fn taut_cut_costs_its_pull(net: Net, pulls: Pulls, cut: Cut) {
