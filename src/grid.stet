@@ -24,7 +24,11 @@ pub fn knot_at(column: Int, row: Int) -> Knot {
   column * rows + row
 }
 
-pub fn ends(cord: Cord) -> Ends { ends_by_cord[cord] }
+pub fn ends(cord: Cord) -> Ends {
+  claim are_neighbors(result.first, result.second) and result.first < result.second
+
+  ends_by_cord[cord]
+}
 
 pub fn touches(cord: Cord, knot: Knot) -> Bool {
   claim result == any other: Knot { joins(cord, knot, other) }
@@ -56,6 +60,13 @@ pub fn cord_between(one: Knot, other: Knot) -> Cord? {
   // Neighbors are joined by exactly one cord, and no other knots are joined.
   claim (result is not none) == are_neighbors(one, other)
   claim every cord: Cord { (result == cord) == joins(cord, one, other) }
+
+  // The first cord that's found is the only one.
+  prove every cord: Cord, twin: Cord {
+    if joins(cord, one, other) and joins(twin, one, other) { cord == twin }
+  } by {
+    no_cord_has_a_twin(cord, twin, one, other)
+  }
 
   cords_at(one).first_where(cord => far_end(cord, one) == other)
 }
@@ -89,4 +100,9 @@ fn find_cords_at(knot: Knot) -> List<Cord> {
   }
 
   cords
+}
+
+proof fn no_cord_has_a_twin(cord: Cord, twin: Cord, one: Knot, other: Knot) {
+  require joins(cord, one, other), joins(twin, one, other)
+  claim cord == twin
 }
