@@ -3,6 +3,7 @@
 ## Open questions
 - The spec doesn't say how the hunter wins. Here he wins if the net still holds at dawn, which comes after a set number of the mouse's turns.
 - The spec doesn't say whether the hunter may borrow rope that the net can't spare. Here he may, and the lion then escapes, since the spec has him escape "exactly when" the cheapest cut is too weak. The net is judged once the strand is tied in its new place, and not while it's in his hand.
+- The spec doesn't say whether a seed has to give the same net in later versions. Here it does, since players pass seeds on. Nets are chosen by rehearsal, so that also limits how the computer's play can change.
 
 ## Rules that must always hold
 1. The lion escapes exactly when the cheapest cut between him and the stakes is below his strength. A tie holds him.
@@ -12,6 +13,8 @@
 5. The computer plays by the same rules as I do, and its hunter never frees the lion himself.
 6. A move that's refused, or a line that I mistype, costs me nothing.
 7. The same seed gives the same net, and it's never lost before I've moved.
+8. A move is refused only if the rules forbid it, and it changes only the cords that it names.
+9. If I follow every hint, I win, on either side and at any level.
 
 ## Other rules
 - A seed gives the same net for either side and at every level. The level only moves the dawn, and the computer always plays the same way.

@@ -47,16 +47,26 @@ The ending shows the seam that tore or held. The shaded part of the net goes wit
     You lose.
 
 ## What's proved
-These hold for every net, whenever the code returns an answer.
-- The lion escapes exactly when some cut between him and the stakes has fewer strands than his strength. Otherwise the hunter wins exactly when the mouse has no turns left.
-- The seam that's found parts the lion from every stake, has the number of strands that's given for it, and no seam has fewer.
-- A bite takes exactly one strand from the total, and no other move changes the total. Mending never makes or fills a hole, or changes a cord at the mouse's knot.
-- If any legal bite would free the lion, the computer mouse makes a move that frees him at once.
+These hold for every net, wherever the mouse is.
+- The lion escapes exactly when some cut between him and the stakes has fewer strands than his strength. Otherwise the hunter wins exactly when the mouse has no turns left. Nobody moves after either.
+- The seam that's found parts the lion from every stake, has the number of strands that's given for it, and no seam has fewer. Of equally weak seams, it's the closest to the lion.
+- One cord joins each pair of neighboring knots, and none joins any other pair.
+- A move is refused exactly when the rules above forbid it. That includes how far the mouse can run, and that it can't cross a hole.
+- A bite takes one strand from the cord that's named, and leaves the mouse at the knot that's named. A run only moves the mouse, and a pass changes nothing on the board. A mend moves one strand from the first cord to the second, so the total stays the same. No move changes any other cord.
+- If any legal bite would free the lion, the computer mouse takes such a bite and wins at once.
 - The computer only makes legal moves, and its hunter never frees the lion himself.
-- A refused move leaves the game as it was, and no game is over before its first move.
+- Whatever you type in a turn, the game changes by one legal move or not at all. A refused move changes nothing.
+- Finding the seam and choosing the computer's move always finish, and don't crash unless the stack or memory runs out.
+
+These hold for every seed, side and level, provided that setting up finishes.
+- No game is over before its first move, and the side and the level don't change the net.
+- A player who always makes the move that the computer would choose, which is what `hint` gives, wins. This is proved for a loop that plays those moves in the real game, with no terminal.
 
 ## What's only tested
-- Which knots each cord joins, and which moves are legal, including how far the mouse can run. The proofs take both as given.
-- Reading commands, drawing the net, listing the seam's cords, and the loop that stops the game when it has an outcome. The listed seam is compared with a slow model that uses no flows.
-- That a seed repeats its net, that setting up and searching finish, and that looking ahead helps the computer.
-- That following every hint wins on the hard level, on either side.
+- That setting up finishes. It weaves nets until one makes a close game, and nothing proves that one will.
+- Reading commands, and which reason is given for a refusal.
+- Following hints at the terminal. Every move is tested to read back as a hint spells it, and the built program is played by its hints on 21 seeds, on both sides of the hard level.
+- All that's printed: the net, the seam's cords, the ending's words and who is told they've won. The listed seam is compared with a slow model that uses no flows, and the drawn one is read back from the picture.
+- That seeds 0 to 11 give the nets that they always have, that a net starts with four stakes and three strands to spare, and how far each level moves the dawn.
+- That looking ahead helps the computer.
+- The options and the exit codes.
