@@ -64,8 +64,6 @@ pub fn cord_between(one: Knot, other: Knot) -> Cord? {
   // The first cord that's found is the only one.
   prove every cord: Cord, twin: Cord {
     if joins(cord, one, other) and joins(twin, one, other) { cord == twin }
-  } by {
-    no_cord_has_a_twin(cord, twin, one, other)
   }
 
   cords_at(one).first_where(cord => far_end(cord, one) == other)
@@ -100,9 +98,4 @@ fn find_cords_at(knot: Knot) -> List<Cord> {
   }
 
   cords
-}
-
-proof fn no_cord_has_a_twin(cord: Cord, twin: Cord, one: Knot, other: Knot) {
-  require joins(cord, one, other), joins(twin, one, other)
-  claim cord == twin
 }

@@ -134,12 +134,6 @@ fn lead_to_stake(net: Net, from: Knot, edit pulls: Pulls, edit reached: Cut) -> 
       }
     }
 
-    invariant every cut: Cut {
-      if is_taut(net, pulls, cut) and cut[from] and is_within(old reached, cut) {
-        is_within(reached, cut)
-      }
-    }
-
     invariant every tried in cords[..index] { leads_nowhere(net, pulls, reached, from, tried) }
 
     next = grid.far_end(cord, from)

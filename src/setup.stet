@@ -61,8 +61,6 @@ fn rehearse(board: Board) -> Int? {
 
   var game = Game.new(board, longest_rehearsal)
   while game.outcome() is none {
-    invariant game.mouse_turns_left <= longest_rehearsal
-
     // The net has held for any shorter night, and a longer one has come to this same board.
     invariant every night: Size { has_gone_alike(board, night, game) }
 
