@@ -25,14 +25,23 @@ test "the side and the level move the dawn, and leave the net alone" {
   expect new_game(1, :hunter, :easy) == Game.new(hard.board, turns - 4)
 }
 
-test "a hunter who does nothing loses even the easiest game" {
-  set_time_limit(120s)
-  var game = new_game(u64(each(0..5)), :hunter, :easy)
+fn outcome_for_idle_hunter(take game: Game) -> Outcome? {
   while game.outcome() is none {
     if game.turn == :mouse { _ = opponent.take_turn(edit game) } else { game.play(:pass) }
   }
 
-  expect game.outcome() == :escaped
+  game.outcome()
+}
+
+test "a hunter who does nothing loses even the easiest game" {
+  set_time_limit(120s)
+  expect outcome_for_idle_hunter(new_game(u64(each(0..5)), :hunter, :easy)) == :escaped
+}
+
+// In this net, the third bite that scores best is of the only cord that leads back to the lion.
+test "the mouse doesn't hand an idle hunter the game by marooning itself" {
+  set_time_limit(120s)
+  expect outcome_for_idle_hunter(new_game(8301, :hunter, each(Level.all))) == :escaped
 }
 
 test "following every hint wins the easier games too" {
