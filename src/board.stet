@@ -1,6 +1,6 @@
 // The net with the animals on it, and what the mouse and the hunter may do to it.
 import ./grid { Cord, Knot }
-import ./net { Cut, Net, cut_cost, frees_lion, max_strands }
+import ./net { Cut, Net, Role, cut_cost, frees_lion, max_strands }
 import ./seam
 
 pub data Board { net: Net, strength: Int, mouse: Knot }
@@ -71,6 +71,25 @@ fn Board.is_tied(self, one: Knot, other: Knot) -> Bool {
   claim (result or one == other) == @can_step(one, other)
 
   grid.cord_between(one, other) is some(cord) and @net.strands[cord] > 0
+}
+
+// Holes part the mouse from the lion or from every stake, so none of its bites can matter again.
+pub spec fn Board.is_marooned(self) -> Bool {
+  any scrap: Cut {
+    scrap[@mouse]
+      and cut_cost(@net, scrap) == 0
+      and not (@has_role(scrap, :lion) and @has_role(scrap, :stake))
+  }
+}
+
+fn Board.has_role(self, scrap: Cut, role: Role) -> Bool {
+  claim result == any knot: Knot { scrap[knot] and @net.roles[knot] == role }
+
+  for knot, is_in_scrap in scrap {
+    if is_in_scrap and @net.roles[knot] == role { return true }
+  }
+
+  false
 }
 
 pub fn Board.refusal(self, move: Move) -> Refusal? {

@@ -55,6 +55,11 @@ pub fn choose_move(board: Board, side: Side) -> Move {
     }
   }
 
+  // The mouse never throws the game away by stranding itself where no bite matters.
+  claim if side == :mouse and board.after(result).is_marooned() {
+    board.is_marooned() or is_freeing(board, result)
+  }
+
   plies = if side == :mouse { mouse_plies } else { hunter_plies }
   if side == :mouse and freeing_bite(board) is some(bite) { return bite }
   search(board, side, plies, -F64.infinity(), F64.infinity()).move
