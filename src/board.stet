@@ -74,12 +74,23 @@ fn Board.is_tied(self, one: Knot, other: Knot) -> Bool {
 }
 
 // Holes part the mouse from the lion or from every stake, so none of its bites can matter again.
-pub spec fn Board.is_marooned(self) -> Bool {
-  any scrap: Cut {
+pub fn Board.is_marooned(self) -> Bool {
+  claim result == any scrap: Cut {
     scrap[@mouse]
       and cut_cost(@net, scrap) == 0
       and not (@has_role(scrap, :lion) and @has_role(scrap, :stake))
   }
+
+  // If the mouse pulled at a net with no stakes, it would take just the knots that it can get to.
+  var unstaked = Net { ..@net, roles: [:plain; grid.knot_count] }
+  unstaked.roles[@mouse] = :lion
+  roamed = seam.weakest(unstaked).cut
+  prove every cut: Cut { cut_cost(unstaked, cut) == cut_cost(@net, cut) }
+  prove every cut: Cut { frees_lion(unstaked.roles, cut) == cut[@mouse] }
+  spec whole: Cut = [true; grid.knot_count]
+  prove cut_cost(@net, whole) == 0
+  prove roamed[@mouse] and cut_cost(@net, roamed) == 0
+  not (@has_role(roamed, :lion) and @has_role(roamed, :stake))
 }
 
 fn Board.has_role(self, scrap: Cut, role: Role) -> Bool {

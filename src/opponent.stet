@@ -60,9 +60,24 @@ pub fn choose_move(board: Board, side: Side) -> Move {
     board.is_marooned() or is_freeing(board, result)
   }
 
+  planned = plan(board, side)
+  if side == :hunter or not maroons(board, planned) { return planned }
+  mouse_choices(board).first_where(choice => not maroons(board, choice.move))?.move else :pass
+}
+
+// The search doesn't see that a marooned mouse has lost, so `choose_move` sometimes overrules it.
+pub fn is_mouse_overruled(board: Board) -> Bool { maroons(board, plan(board, :mouse)) }
+
+fn plan(board: Board, side: Side) -> Move {
   plies = if side == :mouse { mouse_plies } else { hunter_plies }
   if side == :mouse and freeing_bite(board) is some(bite) { return bite }
   search(board, side, plies, -F64.infinity(), F64.infinity()).move
+}
+
+fn maroons(board: Board, move: Move) -> Bool {
+  proved require board.refusal(move) is none
+
+  board.after(move).is_marooned() and not board.is_marooned() and not is_freeing(board, move)
 }
 
 // The move is legal, and if it's the hunter's, it doesn't let a held lion go.

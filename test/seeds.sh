@@ -1,6 +1,7 @@
 #!/bin/sh
 # Checks that seeds give the nets that they always have, by the checksum of each one's picture.
 # Nets are chosen by rehearsal, so a change to the opponent can fail this too.
+# The last four seeds each throw away a net on which the search would maroon the mouse.
 set -eu
 
 while read -r seed expected; do
@@ -23,4 +24,8 @@ done << END
 9 3417638114
 10 3654675872
 11 3054953437
+498 3585349429
+506 4041426347
+1552 1408599400
+1671 987781748
 END
