@@ -53,6 +53,7 @@ fn find_close_board(seed: u64) -> (Board, Int) {
 
 // Returns the turn on which the lion gets free, or none if that's too late or the search fails.
 fn rehearse(board: Board) -> Int? {
+  claim terminates
   claim if result is some(turns) {
     every night: Size {
       forecast(board, :mouse, night) == if night >= turns { :escaped } else { :held }
@@ -61,6 +62,8 @@ fn rehearse(board: Board) -> Int? {
 
   var game = Game.new(board, longest_rehearsal)
   while game.outcome() is none {
+    decreases (game.mouse_turns_left, if game.turn == :hunter { 1 } else { 0 })
+
     // The net has held for any shorter night, and a longer one has come to this same board.
     invariant every night: Size { has_gone_alike(board, night, game) }
 
@@ -101,10 +104,23 @@ spec fn has_gone_alike(start: Board, night: Int, rehearsal: Game) -> Bool {
 // Plays a real game by its hints. The program never calls this, but it's proved for every seed.
 pub fn following_hints_wins(seed: u64, player: Side, level: Level) -> Bool {
   claim succeeds and result
+  claim never panics except ["deep recursion"]
 
   var game = new_game(seed, player, level)
+  follow_hints(edit game, player)
+  game.outcome() == if player == :mouse { :escaped } else { :held }
+}
+
+// This is apart from the setting up, which isn't proved to end.
+fn follow_hints(edit game: Game, player: Side) {
+  claim terminates
+  claim succeeds
+    and game.outcome() == forecast((old game).board, (old game).turn, (old game).mouse_turns_left)
+
+  spec expected = forecast(game.board, game.turn, game.mouse_turns_left)
   while game.outcome() is none {
-    invariant forecast(game.board, game.turn, game.mouse_turns_left) == goal(player)
+    decreases (game.mouse_turns_left, if game.turn == :hunter { 1 } else { 0 })
+    invariant forecast(game.board, game.turn, game.mouse_turns_left) == expected
 
     if game.turn == player {
       game.play(opponent.choose_move(game.board, game.turn))
@@ -112,6 +128,4 @@ pub fn following_hints_wins(seed: u64, player: Side, level: Level) -> Bool {
       _ = opponent.take_turn(edit game)
     }
   }
-
-  game.outcome() == if player == :mouse { :escaped } else { :held }
 }
