@@ -30,6 +30,13 @@ fn run(options: Options) {
   // The ending tells of an escape exactly when the lion is free of the net that it shows.
   claim before story.ending(board, outcome, _) { (outcome == :escaped) == board.is_lion_free() }
 
+  // The game is the one that was asked for.
+  claim before setup.new_game(seed, player, level) {
+    seed == (options.seed else seed)
+      and player == (options.side else player)
+      and level == options.level
+  }
+
   var input = io.stdin()
   Console.print(story.title)
   player = options.side else ask_side(edit input) else return
@@ -45,13 +52,8 @@ fn run(options: Options) {
     }
 
     side = game.turn
-    move = if side == player {
-      take_turn(edit game, edit input)
-    } else {
-      opponent.take_turn(edit game)
-    }
-
-    Console.print(story.report(side, move else break, game.board))
+    move = next_move(edit game, player, edit input) else break
+    Console.print(story.report(side, move, game.board))
   }
 
   Console.print("You slip away into the night.")
@@ -69,6 +71,21 @@ fn ask_side(edit input: io.Reader) -> Side? {
   }
 }
 
+// Plays one turn for either side. Returns none if the player quits.
+fn next_move(edit game: Game, player: Side, edit input: io.Reader) -> Move? {
+  proved require game.outcome() is none
+
+  // The other side makes the computer's choice, and so all that's proved of that holds in play.
+  claim if (old game).turn != player {
+    succeeds
+      and result is some(move)
+      and game.follows(old game, move)
+      and move == opponent.choose_move((old game).board, (old game).turn)
+  }
+
+  if game.turn == player { take_turn(edit game, edit input) } else { opponent.take_turn(edit game) }
+}
+
 // Asks until the player has made a move, and returns it. Returns none if the player quits.
 fn take_turn(edit game: Game, edit input: io.Reader) -> Move? {
   proved require game.outcome() is none
@@ -78,6 +95,15 @@ fn take_turn(edit game: Game, edit input: io.Reader) -> Move? {
     game.follows(old game, move)
   } else {
     game == old game
+  }
+
+  // The move that's made is the one that was read, and a hint is the computer's own choice.
+  claim if succeeds and result is some(move) {
+    last command.parse returned :move(typed) and typed == move
+  }
+
+  claim before command.spell(hint) {
+    hint == opponent.choose_move((old game).board, (old game).turn)
   }
 
   Console.print("\n{story.position(game)}")
