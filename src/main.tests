@@ -1,5 +1,7 @@
 // These tests run the real main on a simulated machine.
+import random { Rng }
 import server/scenarios { run_command }
+import ./grid { cord_count, knot_count }
 
 fn with_program(scene: fn()) { scenarios.run(main, autostart: false, scene) }
 
@@ -49,6 +51,67 @@ test "the player is asked for a side until they name one" with scenarios {
     output = play("", "lion\n Hunter\r\n")
     expect output.count("the mouse or the hunter?") == 2
     expect output.contains("--seed 3 --side hunter --level normal")
+  })
+}
+
+test "a side can be named by its first letter" with scenarios {
+  with_program(() => {
+    expect play("", "h\n") == play("", "hunter\n")
+    expect play("", "m\n") == play("", "mouse\n")
+    expect play("", "q\nmouse\n") == play("", "")
+  })
+}
+
+// It may be one that the rules forbid.
+fn random_move(side: Side, edit rng: Rng) -> Move {
+  cord = rng.below(cord_count)
+  if side == :hunter { return :mend(cord, rng.below(cord_count)) }
+  match rng.below(3) {
+    0 => :run(rng.below(knot_count))
+    1 => :gnaw(grid.ends(cord).first, cord)
+    else => :gnaw(grid.ends(cord).second, cord)
+  }
+}
+
+// Plays a game with no terminal. Returns what the player would type, and what they should be shown.
+fn script_game(take game: Game, player: Side, edit rng: Rng) -> (Text, Text) {
+  var typed = "", shown = ""
+  loop {
+    if game.outcome() is some(outcome) {
+      return (typed, "{shown}\n{story.ending(game.board, outcome, player)}\n")
+    }
+
+    side = game.turn
+    var move = opponent.choose_move(game.board, side)
+    if side == player {
+      prompt = story.prompt(player)
+      typed.add("seam\nhelp\nhint\n")
+      shown.add("\n{story.position(game)}\n{prompt}\n")
+      shown.add("\n{story.weakest_seam(game.board)}\n{prompt}\n")
+      shown.add("\n{story.help(player)}\n{prompt}\n")
+      shown.add("Try: {command.spell(move)}\n{prompt}\n")
+      loop {
+        move = random_move(player, edit rng)
+        typed.add("{command.spell(move)}\n")
+        reason = game.board.refusal(move) else break
+        shown.add("{story.refusal(reason)}\n{prompt}\n")
+      }
+    }
+
+    game.play(move)
+    shown.add("{story.report(side, move, game.board)}\n")
+  }
+}
+
+test "all that's printed in a game of random moves is about the game as it stands" with scenarios {
+  set_time_limit(120s)
+  (player, level) = (each(Side.all), each(Level.all))
+  var rng = random.new(Int(level))
+  (typed, shown) = script_game(setup.new_game(3, player, level), player, edit rng)
+  options = "--side {player.name} --level {level.name}"
+  with_program(() => {
+    expect play(options, typed)
+      == "{story.title}\n\n{story.help(player)}\n\nThis game is --seed 3 {options}\n{shown}"
   })
 }
 

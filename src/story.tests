@@ -1,4 +1,5 @@
-import ./samples { cheapest_cut_by_columns, cord, even_net, knot }
+import ./picture { SeamStyle }
+import ./samples { cheapest_cut_by_columns, cord, even_net, knot, ragged_net }
 
 fn sample_board(strength: Int) -> Board {
   var board = Board { net: even_net(2), strength, mouse: knot("d3") }
@@ -43,6 +44,34 @@ test "the cords that are listed are a cheapest cut, and cutting them frees the l
 
   expect strands == cheapest_cut_by_columns(board.net)
   expect cheapest_cut_by_columns(torn) == 0
+}
+
+test "a turn shows the board as it is, and how far the lion is from escaping" (
+  seed: u32,
+  mouse: grid.Knot,
+  strength: u8,
+) {
+  board = Board { net: ragged_net(seed), strength, mouse }
+  strands = cheapest_cut_by_columns(board.net).with_noun("strand", "strands")
+  expect position(Game.new(board, 1)) == """
+    {picture.of_board(board)}
+
+    The weakest seam has {strands}, and the lion's strength is {strength}.
+    The mouse is at {knot_name(mouse)}, with 1 turn left before dawn.
+    """
+}
+
+test "the seam command and both endings draw and list the weakest seam" (seed: u32) {
+  board = Board { net: ragged_net(seed), strength: 0, mouse: knot("d3") }
+  weakest = seam.weakest(board.net)
+  for (text, style) in [
+    (weakest_seam(board), SeamStyle.taut),
+    (ending(board, :held, :mouse), SeamStyle.taut),
+    (ending(board, :escaped, :mouse), SeamStyle.torn),
+  ] {
+    expect text.starts_with(picture.of_seam(board, weakest.cut, style))
+    expect text.contains("): {cord_list(board, weakest)}.")
+  }
 }
 
 test "a bite says what's left of the cord" {
