@@ -35,6 +35,17 @@ test "each cord shows its strands, and is marked exactly if it's in the seam" (
   expect marked_strands == weakest.strands
 }
 
+test "a knot is shaded exactly if it goes with the lion" (cut: Cut) {
+  board = Board { net: even_net(2), strength: 0, mouse: knot("d3") }
+  lines = of_seam(board, cut, :taut).lines().map(line => line.pad_end(60))
+  for spot, is_with_lion in cut {
+    // This looks just above the knot and to its left, or on the other side at the net's edge.
+    x = if spot < 5 { 7 } else { 3 + 8 * (spot / 5) }
+    y = if spot % 5 == 0 { 2 } else { 4 * (spot % 5) }
+    expect (lines[y][x] == '.') == is_with_lion
+  }
+}
+
 test "the net shows its strands, holes, stakes, lion and mouse" {
   expect of_board(sample_board()) == """
          a       b       c       d       e       f       g
