@@ -54,19 +54,20 @@ These hold for every net, wherever the mouse is.
 - A move is refused exactly when the rules above forbid it. That includes how far the mouse can run, and that it can't cross a hole.
 - A bite takes one strand from the cord that's named, and leaves the mouse at the knot that's named. A run only moves the mouse, and a pass changes nothing on the board. A mend moves one strand from the first cord to the second, so the total stays the same. No move changes any other cord.
 - If any legal bite would free the lion, the computer mouse takes such a bite and wins at once.
-- The computer only makes legal moves, and its hunter never frees the lion himself.
-- Whatever you type in a turn, the game changes by one legal move or not at all. A refused move changes nothing.
+- The computer only makes legal moves, and its hunter never frees the lion himself. Its mouse never cuts itself off from the lion or from every stake, except by a bite that wins.
+- At the terminal, your opponent's move and your hint are always the computer's choice, and the game is set up with the seed, side and level that the options give.
+- Whatever you type in a turn, the game changes by the legal move that your line was read as, or not at all. A refused move changes nothing.
 - Finding the seam and choosing the computer's move always finish, and don't crash unless the stack or memory runs out.
 
 These hold for every seed, side and level, provided that setting up finishes.
 - No game is over before its first move, and the side and the level don't change the net.
-- A player who always makes the move that the computer would choose, which is what `hint` gives, wins. This is proved for a loop that plays those moves in the real game, with no terminal.
+- A player who always makes the move that the computer would choose, which is what `hint` gives, wins. That game ends, and doesn't crash unless the stack or memory runs out. This is proved for a loop that plays those moves in the real game, with no terminal.
 
 ## What's only tested
-- That setting up finishes. It weaves nets until one makes a close game, and nothing proves that one will.
-- Reading commands, and which reason is given for a refusal.
+- That setting up finishes. It weaves nets until one makes a close game. Each rehearsal is proved to end, but nothing proves that one will be close.
+- Reading commands and the answer about your side, that a legal move that's typed gets played, and which reason is given for a refusal.
 - Following hints at the terminal. Every move is tested to read back as a hint spells it, and the built program is played by its hints on 21 seeds, on both sides of the hard level.
-- All that's printed: the net, the seam's cords, the ending's words and who is told they've won. The listed seam is compared with a slow model that uses no flows, and the drawn one is read back from the picture.
-- That seeds 0 to 11 give the nets that they always have, that a net starts with four stakes and three strands to spare, and how far each level moves the dawn.
-- That looking ahead helps the computer.
-- The options and the exit codes.
+- All that's printed: the net, the seam's cords, the ending's words and who is told they've won. The listed seam is compared with a slow model that uses no flows, and the drawn one is read back from the picture. Whole games of random moves are compared line by line with the same games played with no terminal.
+- That 16 seeds give the nets that they always have, that a net starts with four stakes and three strands to spare, and how far each level moves the dawn.
+- That looking ahead helps the computer, and that a hunter who only passes loses, on a few seeds. The computer's estimate of a net is compared with a list of every cut, on nets that have few.
+- Reading the options, and the exit codes 0, 1 and 2.

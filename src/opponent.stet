@@ -1,7 +1,7 @@
 // The computer player: an alpha-beta search over each side's most promising moves.
 //
-// It doesn't look at the clock. The mouse frees the lion as soon as it can and the hunter holds him
-// for as long as he can, so a game goes the same way whenever dawn is due.
+// It doesn't look at the clock. The mouse tries to free the lion early and the hunter to hold him
+// late, so a game goes the same way whenever dawn is due.
 import ./board { Board, Move }
 import ./estimate
 import ./game { Game, Side, may_make }
