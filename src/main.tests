@@ -5,9 +5,9 @@ import ./grid { cord_count, knot_count }
 
 fn with_program(scene: fn()) { scenarios.run(main, autostart: false, scene) }
 
-// Plays seed 3, and returns what's printed.
-fn play(options: Str, input: Str) -> Text {
-  finished = run_command("--seed 3 {options}", input: input)
+// Returns what's printed.
+fn play(options: Str, input: Str, seed: u64 = 3) -> Text {
+  finished = run_command("--seed {seed} {options}", input: input)
   expect finished.exit_code == 0 and finished.stderr == ""
   finished.stdout
 }
@@ -35,6 +35,25 @@ test "a hunter who borrows rope that the net can't spare loses at once" with sce
     expect output.count("The mouse, at") == 3 and output.count("The hunter waits.") == 2
     expect output.contains("The seam that tore")
     expect output.ends_with("has 18 strands, and the lion's strength is 19.\nYou lose.\n")
+  })
+}
+
+test "a borrowed strand is tied in its new place before the lion bursts free" with scenarios {
+  with_program(() => {
+    output = play("--side hunter --level easy", "pass\npass\na1-b1 a1-a2\n", seed: 40)
+    expect output.contains("The hunter takes a strand from a1-b1, and adds it to a1-a2.")
+    expect output.count("The mouse, at") == 3
+    expect output.ends_with("has 21 strands, and the lion's strength is 22.\nYou lose.\n")
+  })
+}
+
+test "a hunter who can't stop the next bite is still given the search's mend" with scenarios {
+  with_program(() => {
+    typed = "pass\npass\nc3-d3 e4-e5\nhint\nc3-d3 a2-b2\n"
+    output = play("--side hunter --level easy", typed, seed: 40)
+    expect output.contains("Try: c3-d3 a2-b2\n")
+    expect output.contains("to a2-b2.\nThe mouse, at f3, gnaws right through f3-g3.\n")
+    expect output.ends_with("You lose.\n")
   })
 }
 

@@ -1,31 +1,32 @@
 #!/bin/sh
-# Checks that seeds give the nets that they always have, by the checksum of each one's picture.
+# Checks that seeds keep their nets, by the checksum of each one's picture, and their dawns.
 # Nets are chosen by rehearsal, so a change to the opponent can fail this too.
 # The last four seeds each throw away a net on which the search would maroon the mouse.
 set -eu
 
-while read -r seed expected; do
-  "$PROGRAM" --seed "$seed" --side mouse < /dev/null | sed -n '/^ 1 /,/^ 5 /p' > net
-  if [ "$(cksum < net | cut -d ' ' -f 1)" != "$expected" ]; then
-    echo "seed $seed now gives a different net:"
-    cat net
+while read -r seed checksum turns; do
+  "$PROGRAM" --seed "$seed" --side mouse --level hard < /dev/null > shown
+  if [ "$(sed -n '/^ 1 /,/^ 5 /p' shown | cksum | cut -d ' ' -f 1)" != "$checksum" ] ||
+    ! grep -q "with $turns turns left" shown; then
+    echo "seed $seed now gives a different net, or not $turns turns:"
+    cat shown
     exit 1
   fi
 done << END
-0 1736280641
-1 1240769420
-2 3464959609
-3 4001766377
-4 3017394004
-5 3348111400
-6 3378134653
-7 4252988438
-8 3431738168
-9 3417638114
-10 3654675872
-11 3054953437
-498 3585349429
-506 4041426347
-1552 1408599400
-1671 987781748
+0 1736280641 13
+1 1240769420 12
+2 3464959609 14
+3 4001766377 11
+4 3017394004 12
+5 3348111400 11
+6 3378134653 14
+7 4252988438 14
+8 3431738168 10
+9 3417638114 11
+10 3654675872 14
+11 3054953437 10
+498 3585349429 10
+506 4041426347 10
+1552 1408599400 13
+1671 987781748 10
 END
