@@ -47,6 +47,70 @@ test "a borrowed strand is tied in its new place before the lion bursts free" wi
   })
 }
 
+test "a hunter's hint stops the mouse's last bite" with scenarios {
+  with_program(() => {
+    typed = "pass\npass\nc3-d3 f1-g1\nc3-d3 b2-c2\nd3-e3 a5-b5\nhint\na1-a2 d1-d2\n"
+    output = play("--side hunter --level easy", typed, seed: 72)
+    expect output.contains("Try: a1-a2 d1-d2\n") and output.contains("Dawn breaks.")
+    expect output.ends_with("has 18 strands, and the lion's strength is 18.\nYou win.\n")
+  })
+}
+
+test "a hunter's hint stops a freeing bite before the last turn too" with scenarios {
+  with_program(() => {
+    typed = "pass\npass\nc3-d3 f3-g3\nhint\na1-a2 e2-f2\n"
+    (before, after) = play("--side hunter --level easy", typed, seed: 76).cut_text("Try: ")
+    expect before.ends_with("with 2 turns left before dawn.\n{story.prompt(:hunter)}\n")
+    expect after is some(rest)
+      and rest.starts_with("a1-a2 e2-f2\n")
+      and rest.contains("gnaws e3-f3 down to 3.")
+      and rest.contains("with 1 turn left before dawn.")
+  })
+}
+
+fn hunter_replies(output: Str) -> List<Text> {
+  output.lines().filter(line => line.starts_with("The hunter ")).map(line => "{line}")
+}
+
+fn told_mend(mend: Str) -> Text {
+  "The hunter takes a strand from {mend[..5]}, and adds it to {mend[6..]}."
+}
+
+test "the computer hunter keeps to his plan until only another mend would hold" with scenarios {
+  with_program(() => {
+    typed = "c4 c5\n" + "b4 c4\n".repeat(3) + "b3 c3\n".repeat(4) + "c2 c3\n".repeat(3)
+    output = play("--side mouse --level hard", typed, seed: 17)
+    mends = [
+      "c3-d3 f1-g1",
+      "c3-d3 f2-g2",
+      "d3-e3 b1-c1",
+      "d3-e3 c5-d5",
+      "d3-e3 f3-f4",
+      "a5-b5 c5-d5",
+      "a5-b5 d4-d5",
+      "a4-a5 f2-g2",
+      "a3-a4 c5-d5",
+      "a3-a4 d4-d5",
+      "a1-a2 c1-d1",
+    ]
+    expect hunter_replies(output) == mends.map(mend => told_mend(mend))
+    expect output.contains("The mouse is at d3, with 13 turns left")
+  })
+}
+
+test "the computer hunter takes the mend that leaves the strongest seam" with scenarios {
+  with_program(() => {
+    typed = "e4 f4\n" + "e3 f3\n".repeat(4) + "e4 e5\n".repeat(2) + "e2 f2\n".repeat(3) + "e1 e2\n"
+    output = play("--side mouse --level hard", "{typed}c1 b1\n", seed: 85)
+    expect output.cut_text("gnaws e1-e2 down to 1.\n").1 is some(rest)
+      and rest.starts_with(told_mend("a1-b1 b4-c4"))
+      and rest.contains("has 20 strands, and the lion's strength is 19.\nThe mouse is at e1")
+      and rest.contains("gnaws b1-c1 down to 3.")
+      and not rest.contains("The seam that tore")
+    expect output.contains("The mouse is at d3, with 13 turns left")
+  })
+}
+
 test "a hunter who can't stop the next bite is still given the search's mend" with scenarios {
   with_program(() => {
     typed = "pass\npass\nc3-d3 e4-e5\nhint\nc3-d3 a2-b2\n"
