@@ -38,6 +38,13 @@ pub fn take_turn(edit game: Game) -> Move {
 
   claim if (old game).turn == :hunter and (old game).outcome() is none { game.outcome() is none }
 
+  // The hunter never loses to the mouse's next move, whatever it is, when he needn't have.
+  claim every saving: Move, reply: Move {
+    if (old game).turn == :hunter and holds((old game).board, saving) and may_make(:mouse, reply) {
+      not is_freeing(game.board, reply)
+    }
+  }
+
   move = choose_move(game.board, game.turn)
   game.play(move) catch _ { panic("the computer only chooses legal moves") }
   move
@@ -58,6 +65,11 @@ pub fn choose_move(board: Board, side: Side) -> Move {
   // The mouse never throws the game away by stranding itself where no bite matters.
   claim if side == :mouse and board.after(result).is_marooned() {
     board.is_marooned() or is_freeing(board, result)
+  }
+
+  // If any move of the hunter's holds, he makes one that does.
+  claim every move: Move {
+    if side == :hunter and holds(board, move) { holds(board, result) }
   }
 
   planned = plan(board, side)
@@ -95,6 +107,14 @@ pub fn is_freeing(board: Board, move: Move) -> Bool {
     })
 
   board.refusal(move) is none and board.after(move).is_lion_free()
+}
+
+// The hunter may make the move, the lion is still held after it, and no bite then frees him.
+pub spec fn holds(board: Board, move: Move) -> Bool {
+  may_make(:hunter, move)
+    and board.is_legal(move)
+    and not board.after(move).is_lion_free()
+    and every at: Knot, cord: Cord { not is_freeing(board.after(move), :gnaw(at, cord)) }
 }
 
 fn freeing_bite(board: Board) -> Move? {
