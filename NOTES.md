@@ -4,7 +4,6 @@
 - The spec doesn't say how the hunter wins. Here he wins if the net still holds at dawn, which comes after a set number of the mouse's turns.
 - The spec has the hunter move "spare rope", but doesn't say whether he may borrow rope that the net can't spare. Here he may, with no warning, and the lion then escapes, since the spec has him escape "exactly when" the cheapest cut is too weak. The net is judged once the strand is tied in its new place, and not while it's in his hand. The alternative is to refuse such a mend.
 - The spec doesn't say whether a seed has to give the same net in later versions. Here it does, since players pass seeds on. Nets are chosen by rehearsal, so that also limits how the computer's play can change. If seeds needn't last, setup can drop its check for a mouse that's overruled, and about one seed in 500 would change.
-- The spec doesn't say how well the computer hunter has to play. Here he weighs only a few mends, so he sometimes loses on the last turn when another mend would have held, and a hint can miss it too. The alternative is to try every mend when a freeing bite threatens, which can change a seed's net or its dawn.
 
 ## Rules that must always hold
 1. The lion escapes exactly when the cheapest cut between him and the stakes is below his strength. A tie holds him.
@@ -17,9 +16,11 @@
 8. A move is refused only if the rules forbid it, and it changes only the cords that it names.
 9. If I follow every hint from the first move, I win, on either side and at any level.
 10. Neither the computer nor a hint maroons the mouse, with holes between it and the lion or every stake, unless that bite frees the lion.
+11. If any move of the hunter's would leave the lion held and the mouse with no bite that frees him, the computer hunter makes such a move, and a hunter's hint gives one. Such a move *holds*, and a pass counts as a move.
 
 ## Other rules
 - A seed gives the same net for either side and at every level. The level only moves the dawn, and the computer always plays the same way.
+- The computer hunter makes the move that his search chooses, unless it doesn't hold and another does. Then he takes the one that holds and leaves the most strands in the weakest seam. Of equals, a pass comes first, and then the mend that's first in alphabetical order, as a hint spells it.
 - Dawn is set by a rehearsal in which the computer plays itself, and only nets where the lion gets free on turn 10 to 14, and the search never has to be kept from marooning the mouse, are used. If that's turn T, a mouse player gets T turns on hard, T + 2 on normal and T + 5 on easy. A hunter player has to last T - 1, T - 2 or T - 4.
 - The weakest seam starts with three strands more than the lion's strength, and the mouse starts on the lion's middle knot.
 - The mouse may run over the lion and the stakes. A player may maroon it, and the game still goes on until dawn.

@@ -18,6 +18,9 @@ const across_count = (columns - 1) * rows
 const ends_by_cord: List<Ends> = List.filled_by(cord_count, cord => work_out_ends(cord))
 const cords_by_knot: List<List<Cord>> = List.filled_by(knot_count, knot => find_cords_at(knot))
 
+const alphabetical_cords: List<Cord> =
+  List.filled_by(cord_count, cord => Cord(cord)).sorted_by(cord => cord_name(cord))
+
 pub fn knot_at(column: Int, row: Int) -> Knot {
   require 0 <= column < columns, 0 <= row < rows
 
@@ -82,6 +85,13 @@ pub fn knot_named(name: Str) -> Knot? {
 
 pub fn cord_name(cord: Cord) -> Text {
   "{knot_name(ends(cord).first)}-{knot_name(ends(cord).second)}"
+}
+
+// Returns every cord, in alphabetical order.
+pub fn cords_by_name() -> [Cord] {
+  claim every cord: Cord { result.has(cord) }
+
+  alphabetical_cords
 }
 
 fn work_out_ends(cord: Cord) -> Ends {

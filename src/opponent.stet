@@ -7,6 +7,7 @@ import ./estimate
 import ./game { Game, Side, may_make }
 import ./grid { Cord, Knot, cord_count }
 import ./net { Cut, Net, cut_cost, frees_lion, max_strands }
+import ./seam
 
 // Both searches end on a move by the mouse, so that they see the bite that follows a mend.
 const mouse_plies = 3
@@ -47,6 +48,14 @@ pub fn take_turn(edit game: Game) -> Move {
 
   move = choose_move(game.board, game.turn)
   game.play(move) catch _ { panic("the computer only chooses legal moves") }
+  prove every reply: Move {
+    if (old game).turn == :hunter and holds((old game).board, move) and may_make(:mouse, reply) {
+      not is_freeing(game.board, reply)
+    }
+  } by {
+    holding_outlasts_any_reply((old game).board, move, reply)
+  }
+
   move
 }
 
@@ -72,8 +81,19 @@ pub fn choose_move(board: Board, side: Side) -> Move {
     if side == :hunter and holds(board, move) { holds(board, result) }
   }
 
+  // He only leaves the search's move if it doesn't hold, and then for the strongest that does.
+  claim if side == :hunter and result != plan(board, side) {
+    not holds(board, plan(board, side)) and is_best_holding(board, result)
+  }
+
   planned = plan(board, side)
-  if side == :hunter or not maroons(board, planned) { return planned }
+  if side == :hunter {
+    // The search weighs only a few mends, so it can miss those that hold.
+    if is_holding(board, planned) { return planned }
+    return best_holding_move(board) else planned
+  }
+
+  if not maroons(board, planned) { return planned }
   mouse_choices(board).first_where(choice => not maroons(board, choice.move))?.move else :pass
 }
 
@@ -111,10 +131,127 @@ pub fn is_freeing(board: Board, move: Move) -> Bool {
 
 // The hunter may make the move, the lion is still held after it, and no bite then frees him.
 pub spec fn holds(board: Board, move: Move) -> Bool {
+  opaque
+
   may_make(:hunter, move)
     and board.is_legal(move)
     and not board.after(move).is_lion_free()
     and every at: Knot, cord: Cord { not is_freeing(board.after(move), :gnaw(at, cord)) }
+}
+
+proof fn holding_outlasts_any_reply(board: Board, move: Move, reply: Move) {
+  require may_make(:mouse, reply)
+  claim if holds(board, move) { not is_freeing(board.after(move), reply) }
+
+  if not holds(board, move) { return }
+  spec next = board.after(move)
+  prove if reply is not :gnaw(_, _) and next.is_legal(reply) { next.after(reply).net == next.net }
+}
+
+spec fn is_best_holding(board: Board, best: Move) -> Bool {
+  holds(board, best) and every move: Move {
+    if holds(board, move) { strands_after(board, move) <= strands_after(board, best) }
+  }
+}
+
+spec fn strands_after(board: Board, move: Move) -> Int {
+  if board.is_legal(move) { seam.weakest(board.after(move).net).strands } else { 0 }
+}
+
+fn is_holding(board: Board, move: Move) -> Bool {
+  proved require may_make(:hunter, move), board.refusal(move) is none
+  claim result == holds(board, move)
+
+  next = board.after(move)
+  not next.is_lion_free() and freeing_bite(next) is none
+}
+
+// Of the moves that hold, returns the first that leaves the most strands in the weakest seam.
+fn best_holding_move(board: Board) -> Move? {
+  claim if result is some(best) {
+    is_best_holding(board, best)
+  } else {
+    every move: Move { not holds(board, move) }
+  }
+
+  var best: Move? = none, best_strands = 0
+
+  // A bite that beats one move beats most, and trying it first saves trying all the others.
+  var threats = List<Move>()
+  moves = hunter_moves()
+  for index, move in moves {
+    invariant every bite in threats { may_make(:mouse, bite) }
+    invariant if best is some(kept) {
+      holds(board, kept) and best_strands == strands_after(board, kept)
+    }
+
+    invariant every tried in moves[..index] {
+      if holds(board, tried) {
+        best is not none and strands_after(board, tried) <= best_strands
+      }
+    }
+
+    prove if board.refusal(move) is not none { not holds(board, move) }
+    if board.refusal(move) is not none { continue }
+    next = board.after(move)
+    if threats.any(bite => is_freeing(next, bite)) {
+      prove every bite in threats {
+        if is_freeing(next, bite) { not holds(board, move) }
+      } by {
+        holding_outlasts_any_reply(board, move, bite)
+      }
+
+      continue
+    }
+
+    strands = seam.weakest(next.net).strands
+    prove strands == strands_after(board, move)
+    prove if strands < board.strength { not holds(board, move) }
+    if strands < board.strength or (best is not none and strands <= best_strands) { continue }
+    if freeing_bite(next) is some(bite) {
+      proof holding_outlasts_any_reply(board, move, bite)
+      threats.push(bite)
+      continue
+    }
+
+    prove holds(board, move)
+    best = move
+    best_strands = strands
+  }
+
+  prove every move: Move {
+    if holds(board, move) { moves.has(move) }
+  } by {
+    cases move
+  }
+
+  prove every move: Move {
+    if holds(board, move) {
+      best is not none and strands_after(board, move) <= best_strands
+    }
+  }
+
+  best
+}
+
+// Returns a pass, and then every mend in alphabetical order, whether or not it's legal.
+fn hunter_moves() -> List<Move> {
+  claim every move in result { may_make(:hunter, move) }
+  claim result.has(:pass) and every from: Cord, to: Cord { result.has(:mend(from, to)) }
+
+  cords = grid.cords_by_name()
+  var moves: List<Move> = [:pass]
+  for index, from in cords {
+    invariant every move in moves { may_make(:hunter, move) }
+    invariant moves.has(:pass)
+    invariant every done in cords[..index] {
+      every to: Cord { moves.has(:mend(done, to)) }
+    }
+
+    moves += cords.map(to => Move.mend(from, to))
+  }
+
+  moves
 }
 
 fn freeing_bite(board: Board) -> Move? {

@@ -1,4 +1,5 @@
 import random
+import ./command
 import ./game { Game }
 import ./samples { cheapest_cut_by_columns, cord, even_net, knot, ragged_net, reach_by_spreading }
 import ./seam
@@ -79,6 +80,106 @@ test "from every knot, the mouse takes a freeing bite if one is in reach" {
   }
 
   expect 0 < chances < grid.knot_count
+}
+
+test "the hunter's moves are listed with a pass first, and then as hints would be sorted" {
+  spelled = hunter_moves().map(move => command.spell(move))
+  expect spelled[0] == "pass" and spelled[1..].is_sorted()
+  expect Set.of(spelled).size == spelled.size == 1 + 58 * 58
+}
+
+fn holds_against_every_bite(board: Board, move: Move) -> Bool {
+  next = board.after(move)
+  if next.is_lion_free() { return false }
+  for at in 0..grid.knot_count {
+    for bitten in grid.cords_at(at) {
+      bite: Move = :gnaw(at, bitten)
+      if next.refusal(bite) is none and next.after(bite).is_lion_free() { return false }
+    }
+  }
+
+  true
+}
+
+// A slow model, which ranks all of the hunter's moves and returns the first that holds.
+fn holding_move_by_ranking(board: Board) -> Move? {
+  var moves: List<Move> = [:pass]
+  for from in 0..cord_count {
+    for to in 0..cord_count { moves.push(:mend(from, to)) }
+  }
+
+  moves.retain(move => board.refusal(move) is none)
+  moves.sort_by(move => {
+    (-seam.weakest(board.after(move).net).strands, move != :pass, command.spell(move))
+  })
+
+  moves.first_where(move => holds_against_every_bite(board, move))
+}
+
+// Returns the boards that the hunter faces in a game, once he has let the mouse get a bite from
+// winning.
+fn boards_under_threat(seed: u64) -> List<Board> {
+  var game = Game.new(woven(seed), 20), boards = List<Board>()
+  while game.outcome() is none {
+    if game.turn == :hunter {
+      if boards.is_empty() and freeing_bite(game.board) is none {
+        game.play(:pass)
+        continue
+      }
+
+      boards.push(game.board)
+    }
+
+    _ = take_turn(edit game)
+  }
+
+  boards
+}
+
+test "the hunter keeps his plan, unless it fails and the slow model finds a move that holds" {
+  set_time_limit(120s)
+  var kept = 0, saved = 0, lost = 0
+
+  // Few games have a plan that needs saving, and these seeds were picked for having one.
+  for seed in [13, 82, 87, 101, 145, 200, 228] {
+    for board in boards_under_threat(u64(seed)) {
+      planned = plan(board, :hunter)
+      chosen = choose_move(board, :hunter)
+      if holds_against_every_bite(board, planned) {
+        expect chosen == planned
+        kept += 1
+      } else if holding_move_by_ranking(board) is some(best) {
+        expect chosen == best
+        saved += 1
+      } else {
+        expect chosen == planned
+        lost += 1
+      }
+    }
+  }
+
+  expect kept > 0 and saved > 0 and lost > 0
+}
+
+// With less than nothing to spare, only a mend can hold the lion at all.
+type Spare = Int where -1 <= it <= 1
+
+// The search seldom needs rescuing, so this asks for the rescue in every position.
+test "the best move that holds is the slow model's" (seed: u32, mouse: Knot, spare: Spare) {
+  set_time_limit(120s)
+  sample = ragged_net(seed)
+  board = Board { net: sample, strength: seam.weakest(sample).strands - spare, mouse }
+  expect best_holding_move(board) == holding_move_by_ranking(board)
+}
+
+test "a pass comes before a mend that's only as good, and after one that's better" {
+  thick = Board { net: even_net(3), strength: 12, mouse: knot("a1") }
+  expect best_holding_move(thick) == :mend(cord("a2-a3"), cord("c3-d3"))
+
+  // The cords at the lion are all full, so no mend can strengthen his seam.
+  var full = copy thick
+  for around in grid.cords_at(knot("d3")) { full.net.strands[around] = max_strands }
+  expect best_holding_move(full) == :pass
 }
 
 // Returns how many turns the mouse takes to free the lion, or 20 if it can't in that many.

@@ -25,6 +25,8 @@ done << END
 9 3417638114 11
 10 3654675872 14
 11 3054953437 10
+17 1443915857 13
+85 2330195790 13
 498 3585349429 10
 506 4041426347 10
 1552 1408599400 13
