@@ -3,7 +3,6 @@
 ## Open questions
 - The spec doesn't say how the hunter wins. Here he wins if the net still holds at dawn, which comes after a set number of the mouse's turns.
 - The spec has the hunter move "spare rope", but doesn't say whether he may borrow rope that the net can't spare. Here he may, with no warning, and the lion then escapes, since the spec has him escape "exactly when" the cheapest cut is too weak. The net is judged once the strand is tied in its new place, and not while it's in his hand. The alternative is to refuse such a mend.
-- The spec doesn't say whether a seed has to give the same net in later versions. Here it does, since players pass seeds on. Nets are chosen by rehearsal, so that also limits how the computer's play can change. If seeds needn't last, setup can drop its check for a mouse that's overruled, and about one seed in 500 would change.
 
 ## Rules that must always hold
 1. The lion escapes exactly when the cheapest cut between him and the stakes is below his strength. A tie holds him.
@@ -20,8 +19,9 @@
 
 ## Other rules
 - A seed gives the same net for either side and at every level. The level only moves the dawn, and the computer always plays the same way.
+- A seed keeps its net and its dawn from version to version, except where a change to the computer's play changes its rehearsals.
 - The computer hunter makes the move that his search chooses, unless it doesn't hold and another does. Then he takes the one that holds and leaves the most strands in the weakest seam. Of equals, a pass comes first, and then the mend that's first in alphabetical order, as a hint spells it.
-- Dawn is set by a rehearsal in which the computer plays itself, and only nets where the lion gets free on turn 10 to 14, and the search never has to be kept from marooning the mouse, are used. If that's turn T, a mouse player gets T turns on hard, T + 2 on normal and T + 5 on easy. A hunter player has to last T - 1, T - 2 or T - 4.
+- Dawn is set by a rehearsal in which the computer plays itself, and only nets where the lion gets free on turn 10 to 14 are used. If that's turn T, a mouse player gets T turns on hard, T + 2 on normal and T + 5 on easy. A hunter player has to last T - 1, T - 2 or T - 4.
 - The weakest seam starts with three strands more than the lion's strength, and the mouse starts on the lion's middle knot.
 - The mouse may run over the lion and the stakes. A player may maroon it, and the game still goes on until dawn.
 - Of several equally weak seams, the one closest to the lion is shown.

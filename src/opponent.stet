@@ -93,12 +93,10 @@ pub fn choose_move(board: Board, side: Side) -> Move {
     return best_holding_move(board) else planned
   }
 
+  // The search doesn't see that a marooned mouse has lost.
   if not maroons(board, planned) { return planned }
   mouse_choices(board).first_where(choice => not maroons(board, choice.move))?.move else :pass
 }
-
-// The search doesn't see that a marooned mouse has lost, so `choose_move` sometimes overrules it.
-pub fn is_mouse_overruled(board: Board) -> Bool { maroons(board, plan(board, :mouse)) }
 
 fn plan(board: Board, side: Side) -> Move {
   plies = if side == :mouse { mouse_plies } else { hunter_plies }

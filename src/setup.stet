@@ -51,7 +51,7 @@ fn find_close_board(seed: u64) -> (Board, Int) {
   }
 }
 
-// Returns the turn on which the lion gets free, or none if that's too late or the search fails.
+// Returns the turn on which the lion gets free, or none if that's too late.
 fn rehearse(board: Board) -> Int? {
   claim terminates
   claim if result is some(turns) {
@@ -67,8 +67,6 @@ fn rehearse(board: Board) -> Int? {
     // The net has held for any shorter night, and a longer one has come to this same board.
     invariant every night: Size { has_gone_alike(board, night, game) }
 
-    // Nets are chosen by the search alone. Keeping this one would change what its seed gives.
-    if game.turn == :mouse and opponent.is_mouse_overruled(game.board) { return none }
     _ = opponent.take_turn(edit game)
   }
 

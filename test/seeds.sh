@@ -1,7 +1,7 @@
 #!/bin/sh
 # Checks that seeds keep their nets, by the checksum of each one's picture, and their dawns.
 # Nets are chosen by rehearsal, so a change to the opponent can fail this too.
-# The last four seeds each throw away a net on which the search would maroon the mouse.
+# The last four seeds each keep a net whose rehearsal has to stop the mouse from marooning itself.
 set -eu
 
 while read -r seed checksum turns; do
@@ -27,8 +27,8 @@ done << END
 11 3054953437 10
 17 1443915857 13
 85 2330195790 13
-498 3585349429 10
-506 4041426347 10
-1552 1408599400 13
-1671 987781748 10
+498 2754340255 11
+506 2322302384 13
+1552 3299445880 14
+1671 4043242783 14
 END
