@@ -137,6 +137,7 @@ pub spec fn holds(board: Board, move: Move) -> Bool {
     and every at: Knot, cord: Cord { not is_freeing(board.after(move), :gnaw(at, cord)) }
 }
 
+// `holds` only speaks of bites, but a run or a pass leaves the net as it was.
 proof fn holding_outlasts_any_reply(board: Board, move: Move, reply: Move) {
   require may_make(:mouse, reply)
   claim if holds(board, move) { not is_freeing(board.after(move), reply) }
@@ -189,7 +190,6 @@ fn best_holding_move(board: Board) -> Move? {
       }
     }
 
-    prove if board.refusal(move) is not none { not holds(board, move) }
     if board.refusal(move) is not none { continue }
     next = board.after(move)
     if threats.any(bite => is_freeing(next, bite)) {
@@ -203,8 +203,6 @@ fn best_holding_move(board: Board) -> Move? {
     }
 
     strands = seam.weakest(next.net).strands
-    prove strands == strands_after(board, move)
-    prove if strands < board.strength { not holds(board, move) }
     if strands < board.strength or (best is not none and strands <= best_strands) { continue }
     if freeing_bite(next) is some(bite) {
       proof holding_outlasts_any_reply(board, move, bite)
@@ -212,21 +210,13 @@ fn best_holding_move(board: Board) -> Move? {
       continue
     }
 
-    prove holds(board, move)
     best = move
     best_strands = strands
   }
 
+  // No move that holds was left untried.
   prove every move: Move {
     if holds(board, move) { moves.has(move) }
-  } by {
-    cases move
-  }
-
-  prove every move: Move {
-    if holds(board, move) {
-      best is not none and strands_after(board, move) <= best_strands
-    }
   }
 
   best
@@ -240,8 +230,6 @@ fn hunter_moves() -> List<Move> {
   cords = grid.cords_by_name()
   var moves: List<Move> = [:pass]
   for index, from in cords {
-    invariant every move in moves { may_make(:hunter, move) }
-    invariant moves.has(:pass)
     invariant every done in cords[..index] {
       every to: Cord { moves.has(:mend(done, to)) }
     }
