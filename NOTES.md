@@ -1,8 +1,7 @@
 # Notes
 
 ## Open questions
-- The spec doesn't say how the hunter wins. Here he wins if the net still holds at dawn, which comes after a set number of the mouse's turns.
-- The spec has the hunter move "spare rope", but doesn't say whether he may borrow rope that the net can't spare. Here he may, with no warning, and the lion then escapes, since the spec has him escape "exactly when" the cheapest cut is too weak. The net is judged once the strand is tied in its new place, and not while it's in his hand. The alternative is to refuse such a mend.
+None.
 
 ## Rules that must always hold
 1. The lion escapes exactly when the cheapest cut between him and the stakes is below his strength. A tie holds him.
@@ -18,6 +17,7 @@
 11. If any move of the hunter's would leave the lion held and the mouse with no bite that frees him, the computer hunter makes such a move, and a hunter's hint gives one. Such a move *holds*, and a pass counts as a move.
 
 ## Other rules
+- A player may borrow a strand that frees the lion, with no warning, and loses by it. The net is judged once the strand is tied in its new place, and not while it's in his hand.
 - A seed gives the same net for either side and at every level. The level only moves the dawn, and the computer always plays the same way.
 - A seed keeps its net and its dawn from version to version, except where a change to the computer's play changes its rehearsals.
 - The computer hunter makes the move that his search chooses, unless it doesn't hold and another does. Then he takes the one that holds and leaves the most strands in the weakest seam. Of equals, a pass comes first, and then the mend that's first in alphabetical order, as a hint spells it.

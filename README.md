@@ -55,6 +55,8 @@ These hold for every net, wherever the mouse is.
 - A bite takes one strand from the cord that's named, and leaves the mouse at the knot that's named. A run only moves the mouse, and a pass changes nothing on the board. A mend moves one strand from the first cord to the second, so the total stays the same. No move changes any other cord.
 - If any legal bite would free the lion, the computer mouse takes such a bite and wins at once.
 - The computer only makes legal moves, and its hunter never frees the lion himself. Its mouse never cuts itself off from the lion or from every stake, except by a bite that wins.
+- A hunter's move *holds* if it's legal, the lion is still held after it, and no bite then frees him. If any move holds, the computer hunter makes one that does, and nothing that the mouse does on its next turn frees the lion.
+- He makes the move that his search chose, unless it doesn't hold and another does. Then no move that holds leaves more strands in the weakest seam than the one that he makes.
 - At the terminal, your opponent's move and your hint are always the computer's choice, and the game is set up with the seed, side and level that the options give.
 - Whatever you type in a turn, the game changes by the legal move that your line was read as, or not at all. A refused move changes nothing.
 - Finding the seam and choosing the computer's move always finish, and don't crash unless the stack or memory runs out.
@@ -68,6 +70,7 @@ These hold for every seed, side and level, provided that setting up finishes.
 - Reading commands and the answer about your side, that a legal move that's typed gets played, and which reason is given for a refusal.
 - Following hints at the terminal. Every move is tested to read back as a hint spells it, and the built program is played by its hints on 21 seeds, on both sides of the hard level.
 - All that's printed: the net, the seam's cords, the ending's words and who is told they've won. The listed seam is compared with a slow model that uses no flows, and the drawn one is read back from the picture. Whole games of random moves are compared line by line with the same games played with no terminal.
-- That 16 seeds give the nets that they always have, that a net starts with four stakes and three strands to spare, and how far each level moves the dawn.
+- Which of several equally good moves that hold the hunter takes. It's compared with a slow model that ranks every move.
+- That 18 seeds keep their nets and their dawns, that a net starts with four stakes and three strands to spare, and how far each level moves the dawn.
 - That looking ahead helps the computer, and that a hunter who only passes loses, on a few seeds. The computer's estimate of a net is compared with a list of every cut, on nets that have few.
 - Reading the options, and the exit codes 0, 1 and 2.
