@@ -15,6 +15,8 @@ None.
 9. If I follow every hint from the first move, I win, on either side and at any level.
 10. Neither the computer nor a hint maroons the mouse, with holes between it and the lion or every stake, unless that bite frees the lion.
 11. If any move of the hunter's would leave the lion held and the mouse with no bite that frees him, the computer hunter makes such a move, and a hunter's hint gives one. Such a move *holds*, and a pass counts as a move.
+12. Once moves are taken back, the game is exactly as it was before them, and goes on as if I had never made them.
+13. After `retry`, following every hint wins, and `retry` takes back no more moves than that needs. Every lost game has a turning point.
 
 ## Other rules
 - A player may borrow a strand that frees the lion, with no warning, and loses by it. The net is judged once the strand is tied in its new place, and not while it's in his hand.
@@ -25,5 +27,11 @@ None.
 - The weakest seam starts with three strands more than the lion's strength, and the mouse starts on the lion's middle knot.
 - The mouse may run over the lion and the stakes. A player may maroon it, and the game still goes on until dawn.
 - Of several equally weak seams, the one closest to the lion is shown.
+- My moves are numbered from 1. A pass or a run is a move, and a refused or mistyped line isn't. Moves are always shown as a hint spells them, and those that were taken back no longer count.
+- `undo N` takes back my last N moves with the computer's replies, and names mine, newest first. If I haven't made that many, it says so and changes nothing, however large N is. A hunter can't take back the mouse's opening move.
+- A position on my turn is *winnable* if following every hint from there would win, with the turns that are left. The *turning point* is the latest of my moves that I made from a winnable position. A game can stop being winnable and become so again.
+- `retry` takes back the turning point and every later move, unless the present position is winnable. Then it changes nothing.
+- A win ends the program at once. After a loss, the ending is printed before the turning point is looked for, which may take a few seconds, and is done afresh for each loss. Then only `retry`, `undo`, `moves` and `quit` work, and any other line just gets the question again.
 - Commands ignore case, hyphens, commas and the word "to", and a move may begin with `gnaw` or `mend`. `?` is short for `help` and `q` for `quit`, and `m` or `h` chooses a side.
-- Quitting, or the end of the input, ends the game with no winner. The exit code is 0 then and after any game, 1 if the input can't be read, and 2 for a wrong option. If output can't be written, it's 141 for a closed pipe, and otherwise 101 once the game or the input ends.
+- `undo` is stricter: only a number from 1 up, in plain digits, may follow it. So `undo -1` and `undo to 3` aren't understood, and take nothing back.
+- Quitting, or the end of the input, ends the game with no winner, and after a loss it prints nothing more. The exit code is 0 then and after any game, 1 if the input can't be read, and 2 for a wrong option. If output can't be written, it's 141 for a closed pipe, and otherwise 101 once I win or quit, or the input ends.
