@@ -2,7 +2,7 @@
 import ./board { Move }
 import ./grid { Cord, Knot, knot_name }
 
-pub type Command = move(Move) | seam | hint | help | quit
+pub type Command = move(Move) | moves | seam | hint | help | quit
 
 pub type Mistake = not_understood | no_such_knot | not_neighbors(one: Knot, other: Knot)
 
@@ -10,6 +10,7 @@ pub type Mistake = not_understood | no_such_knot | not_neighbors(one: Knot, othe
 pub fn parse(line: Str) -> Command {
   spaced = line.lower_ascii().replace("-", " ").replace(",", " ")
   match spaced.words().filter(word => word != "to")[..] {
+    ["moves"] => :moves
     ["seam"] => :seam
     ["hint"] => :hint
     ["help"] | ["?"] => :help

@@ -13,6 +13,7 @@ test "a mend names the cord that gives and then the one that gets" {
 test "the other commands" {
   expect parse("run to b4") == :move(:run(knot("b4")))
   expect parse("pass") == :move(:pass)
+  expect parse(each("moves", "MOVES")) == :moves
   expect parse("seam") == :seam and parse("hint") == :hint
   expect parse(each("help", "?")) == :help
   expect parse(each("quit", "Q")) == :quit

@@ -3,7 +3,8 @@ import cli
 import io
 import ./board { Move }
 import ./command
-import ./game { Game, Side, may_make }
+import ./game { Side, may_make }
+import ./history { History }
 import ./opponent
 import ./setup { Level }
 import ./story
@@ -44,16 +45,16 @@ fn run(options: Options) {
   Console.print("\n{story.help(player)}\n")
   Console.print("This game is --seed {seed} --side {player.name} --level {options.level.name}")
 
-  var game = setup.new_game(seed, player, options.level)
+  var history = History.new(setup.new_game(seed, player, options.level), player)
   loop {
-    if game.outcome() is some(outcome) {
-      Console.print("\n{story.ending(game.board, outcome, player)}")
+    if history.game.outcome() is some(outcome) {
+      Console.print("\n{story.ending(history.game.board, outcome, player)}")
       return
     }
 
-    side = game.turn
-    move = next_move(edit game, player, edit input) else break
-    Console.print(story.report(side, move, game.board))
+    side = history.game.turn
+    move = next_move(edit history, edit input) else break
+    Console.print(story.report(side, move, history.game.board))
   }
 
   Console.print("You slip away into the night.")
@@ -72,29 +73,30 @@ fn ask_side(edit input: io.Reader) -> Side? {
 }
 
 // Plays one turn for either side. Returns none if the player quits.
-fn next_move(edit game: Game, player: Side, edit input: io.Reader) -> Move? {
-  proved require game.outcome() is none
+fn next_move(edit history: History, edit input: io.Reader) -> Move? {
+  proved require history.game.outcome() is none
 
   // The other side makes the computer's choice, and so all that's proved of that holds in play.
-  claim if (old game).turn != player {
+  claim if (old history.game).turn != old history.player {
     succeeds
       and result is some(move)
-      and game.follows(old game, move)
-      and move == opponent.choose_move((old game).board, (old game).turn)
+      and history.game.follows(old history.game, move)
+      and move == opponent.choose_move((old history.game).board, (old history.game).turn)
   }
 
-  if game.turn == player { take_turn(edit game, edit input) } else { opponent.take_turn(edit game) }
+  if history.game.turn != history.player { return history.reply() }
+  take_turn(edit history, edit input)
 }
 
 // Asks until the player has made a move, and returns it. Returns none if the player quits.
-fn take_turn(edit game: Game, edit input: io.Reader) -> Move? {
-  proved require game.outcome() is none
+fn take_turn(edit history: History, edit input: io.Reader) -> Move? {
+  proved require history.game.outcome() is none, history.game.turn == history.player
 
   // Whatever else is typed, the game changes by one legal move or not at all.
   claim if succeeds and result is some(move) {
-    game.follows(old game, move)
+    history.game.follows(old history.game, move)
   } else {
-    game == old game
+    history == old history
   }
 
   // The move that's made is the one that was read, and a hint is the computer's own choice.
@@ -102,10 +104,11 @@ fn take_turn(edit game: Game, edit input: io.Reader) -> Move? {
     last command.parse returned :move(typed) and typed == move
   }
 
-  claim before command.spell(hint) {
-    hint == opponent.choose_move((old game).board, (old game).turn)
+  claim before story.hint(hint) {
+    hint == opponent.choose_move((old history.game).board, (old history.game).turn)
   }
 
+  game = history.game
   Console.print("\n{story.position(game)}")
   loop {
     line = try ask(story.prompt(game.turn), edit input)
@@ -118,15 +121,16 @@ fn take_turn(edit game: Game, edit input: io.Reader) -> Move? {
     match typed {
       :move(move) if not may_make(game.turn, move) => Console.print(story.wrong_side(game.turn))
       :move(move) => {
-        game.play(move) catch reason {
+        history.play(move) catch reason {
           Console.print(story.refusal(reason))
           continue
         }
 
         return move
       }
+      :moves => Console.print(story.move_list(history.moves()))
       :seam => Console.print("\n{story.weakest_seam(game.board)}")
-      :hint => Console.print("Try: {command.spell(opponent.choose_move(game.board, game.turn))}")
+      :hint => Console.print(story.hint(opponent.choose_move(game.board, game.turn)))
       :help => Console.print("\n{story.help(game.turn)}")
       :quit => return none
     }

@@ -1,6 +1,7 @@
 // These tests run the real main on a simulated machine.
 import random { Rng }
 import server/scenarios { run_command }
+import ./game { Game }
 import ./grid { cord_count, knot_count }
 
 fn with_program(scene: fn()) { scenarios.run(main, autostart: false, scene) }
@@ -247,6 +248,38 @@ test "the hunter can't move the mouse" with scenarios {
     output = play("--side hunter", "c3 c2\nrun c3\n")
     expect output.count("A hunter names two cords") == 2
     expect output.count("The mouse, at") == 1
+  })
+}
+
+// Returns what's printed in answer to each of the lines, up to the next question.
+fn answers_to(options: Str, lines: [Str], seed: u64) -> List<Text> {
+  var parts = List<Text>()
+  for line in play(options, lines.join("\n") + "\n", seed).lines() {
+    if line.starts_with("Your move, ") {
+      parts.push("")
+    } else if not parts.is_empty() {
+      parts[parts.size - 1].add("{line}\n")
+    }
+  }
+
+  parts
+}
+
+test "moves lists what was played as a hint spells it, and nothing else" with scenarios {
+  with_program(() => {
+    typed = ["moves", "GNAW e3 to e4", "hint", "a1 a2", "e4 f4", "moves", "run to f4", "moves"]
+    shown = answers_to("--side mouse", typed, seed: 5)
+    expect shown[0] == "No moves yet.\n"
+    expect shown[5] == "1. e3 e4 / c3-d3 d4-e4\n2. e4 f4 / d4-d5 e3-f3\n"
+    expect shown[7].starts_with("{shown[5]}3. run f4 / ")
+  })
+}
+
+test "a hunter's list of moves ends with the mouse's" with scenarios {
+  with_program(() => {
+    shown = answers_to("--side hunter --level easy", ["moves", "pass", "moves"], seed: 40)
+    expect shown[0] == "1. e2 f2\n"
+    expect shown[2] == "1. e2 f2 / pass\n2. f3 f2\n"
   })
 }
 

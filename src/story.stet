@@ -17,7 +17,8 @@ pub fn help(player: Side) -> Text {
 
     {instructions(player)}
       pass          do nothing this turn
-    These don't use up a turn: seam (show the weakest), hint, help, quit.
+    These don't use up a turn: seam (show the weakest), hint, help, quit, and
+      moves         list the moves so far
     """
 }
 
@@ -61,6 +62,19 @@ pub fn weakest_seam(board: Board) -> Text {
 
     The weakest seam (= and H): {cord_list(board, weakest)}.
     """
+}
+
+pub fn hint(move: Move) -> Text { "Try: {command.spell(move)}" }
+
+// `moves` has both sides' moves, starting with the mouse's first.
+pub fn move_list(moves: [Move]) -> Text {
+  if moves.is_empty() { return "No moves yet." }
+  var lines = List<Text>()
+  for turn in moves.chunks(2) {
+    lines.push("{lines.size + 1}. {turn.map(move => command.spell(move)).join(" / ")}")
+  }
+
+  lines.join("\n")
 }
 
 // `board` is the board after the move.
