@@ -2,13 +2,24 @@
 import ./board { Move }
 import ./grid { Cord, Knot, knot_name }
 
-pub type Command = move(Move) | moves | seam | hint | help | quit
+pub type Count = Size where it >= 1
+
+pub type Command = move(Move) | undo(Count) | moves | seam | hint | help | quit
 
 pub type Mistake = not_understood | no_such_knot | not_neighbors(one: Knot, other: Knot)
 
 // Two knots make a bite and four make a mend, so those verbs can be left out.
 pub fn parse(line: Str) -> Command {
-  spaced = line.lower_ascii().replace("-", " ").replace(",", " ")
+  lowered = line.lower_ascii()
+
+  // This comes before hyphens and "to" are dropped, or `undo -2` and `undo to 2` would cost moves.
+  match lowered.words().list()[..] {
+    ["undo"] => return :undo(1)
+    ["undo", count] => return :undo(parse_count(count))
+    else => {}
+  }
+
+  spaced = lowered.replace("-", " ").replace(",", " ")
   match spaced.words().filter(word => word != "to")[..] {
     ["moves"] => :moves
     ["seam"] => :seam
@@ -31,6 +42,12 @@ pub fn spell(move: Move) -> Text {
     :mend(from, to) => "{grid.cord_name(from)} {grid.cord_name(to)}"
     :pass => "pass"
   }
+}
+
+// A number that's too large to hold is read as the largest, which is still more than any game has.
+fn parse_count(word: Str) -> Count {
+  number = word.bytes.parse_size_clamped() else fail Mistake.not_understood
+  Count.of(number) else fail Mistake.not_understood
 }
 
 fn parse_knot(word: Str) -> Knot {

@@ -19,6 +19,18 @@ test "the other commands" {
   expect parse(each("quit", "Q")) == :quit
 }
 
+test "undo takes a whole number from 1 up, however large" {
+  expect parse(each("undo", " UNDO ", "undo 1")) == :undo(1)
+  expect parse(each("undo 12", "Undo \t 12", "undo 0000000000000000000000012")) == :undo(12)
+  expect parse("undo 99999999999999999999") == :undo(Size.largest())
+}
+
+test "nothing else may follow undo" {
+  rest = each("0", "00", "two", "-1", "+1", "1.5", "to 2", "1 2", "1,000", "2,", "a1", "a1 b1 b2")
+  expect parse("undo {rest}") fails :not_understood
+  expect parse(each("undo2", "undo-2", "undo 99999999999999999999x")) fails :not_understood
+}
+
 test "mistakes" {
   expect parse(each("", "c2", "roar loudly", "c2 c3 c4", "é ü", "run")) fails :not_understood
   expect parse(each("h1 g1", "a0 a1", "a5 a6", "run a11")) fails :no_such_knot

@@ -1,10 +1,10 @@
-// A game, with the moves that led to it.
+// A game, with the moves that led to it, so that the player can take them back.
 import ./board { Move }
 import ./game { Game, Side, may_make }
 import ./opponent
 
-// One of the player's moves, and the computer's reply if it has made one.
-pub data Turn { move: Move, reply: Move? = none }
+// One of the player's moves, the game as they found it, and the computer's reply if it made one.
+pub data Turn { before: Game, move: Move, reply: Move? = none }
 
 pub type History {
   pub readonly player: Side,
@@ -21,8 +21,9 @@ pub fn History.play(edit self, move: Move) {
   claim fails == (not (old @game).board.is_legal(move))
   claim if fails { self == old self } else { @game.follows(old @game, move) }
 
+  before = @game
   @game.play(move)
-  @turns.push(Turn { move })
+  @turns.push(Turn { before, move })
 }
 
 // Makes the computer's move, and returns it.
@@ -32,6 +33,26 @@ pub fn History.reply(edit self) -> Move {
   move = opponent.take_turn(edit @game)
   if @turns.is_empty() { @opening = move } else { @turns[@turns.size - 1].reply = move }
   move
+}
+
+// Takes back the player's last moves and the replies to them. Returns the player's, newest first.
+pub fn History.take_back(edit self, count: Size) -> List<Move> {
+  proved require 1 <= count <= @turns.size
+  claim @is_rewound(old self, count)
+
+  taken = @turns.split_off(@turns.size - count)
+  @game = taken[0].before
+  taken.map(turn => turn.move).reversed()
+}
+
+// This is the later history without that many of the player's last moves.
+pub spec fn History.is_rewound(self, later: History, count: Int) -> Bool {
+  kept = later.turns.size - count
+  0 <= kept < later.turns.size
+    and @game == later.turns[kept].before
+    and @turns == later.turns[..kept]
+    and @player == later.player
+    and @opening == later.opening
 }
 
 // Returns both sides' moves, in the order that they were made.

@@ -2,7 +2,7 @@
 import cli
 import io
 import ./board { Move }
-import ./command
+import ./command { Count }
 import ./game { Side, may_make }
 import ./history { History }
 import ./opponent
@@ -20,6 +20,9 @@ data Options {
 }
 
 Options is cli.Cli { side as "--side", seed as "--seed N", level as "--level" }
+
+// How a turn ended.
+type Action = moved(Move) | went_back | quit
 
 fn main() -> u8 {
   options = cli.read<Options>("mouse-net") catch e { return cli.report(e) }
@@ -53,8 +56,11 @@ fn run(options: Options) {
     }
 
     side = history.game.turn
-    move = next_move(edit history, edit input) else break
-    Console.print(story.report(side, move, history.game.board))
+    match next_move(edit history, edit input) {
+      :moved(move) => Console.print(story.report(side, move, history.game.board))
+      :went_back => {}
+      :quit => break
+    }
   }
 
   Console.print("You slip away into the night.")
@@ -72,35 +78,37 @@ fn ask_side(edit input: io.Reader) -> Side? {
   }
 }
 
-// Plays one turn for either side. Returns none if the player quits.
-fn next_move(edit history: History, edit input: io.Reader) -> Move? {
+// Plays one turn for either side.
+fn next_move(edit history: History, edit input: io.Reader) -> Action {
   proved require history.game.outcome() is none
 
   // The other side makes the computer's choice, and so all that's proved of that holds in play.
   claim if (old history.game).turn != old history.player {
     succeeds
-      and result is some(move)
+      and result is :moved(move)
       and history.game.follows(old history.game, move)
       and move == opponent.choose_move((old history.game).board, (old history.game).turn)
   }
 
-  if history.game.turn != history.player { return history.reply() }
+  if history.game.turn != history.player { return :moved(history.reply()) }
   take_turn(edit history, edit input)
 }
 
-// Asks until the player has made a move, and returns it. Returns none if the player quits.
-fn take_turn(edit history: History, edit input: io.Reader) -> Move? {
+// Asks until the player has made a move, taken some back or quit.
+fn take_turn(edit history: History, edit input: io.Reader) -> Action {
   proved require history.game.outcome() is none, history.game.turn == history.player
 
-  // Whatever else is typed, the game changes by one legal move or not at all.
-  claim if succeeds and result is some(move) {
+  // Whatever else is typed, the game changes by one legal move, by going back or not at all.
+  claim if succeeds and result is :moved(move) {
     history.game.follows(old history.game, move)
+  } else if succeeds and result is :went_back {
+    last command.parse returned :undo(count) and history.is_rewound(old history, count)
   } else {
     history == old history
   }
 
   // The move that's made is the one that was read, and a hint is the computer's own choice.
-  claim if succeeds and result is some(move) {
+  claim if succeeds and result is :moved(move) {
     last command.parse returned :move(typed) and typed == move
   }
 
@@ -111,7 +119,7 @@ fn take_turn(edit history: History, edit input: io.Reader) -> Move? {
   game = history.game
   Console.print("\n{story.position(game)}")
   loop {
-    line = try ask(story.prompt(game.turn), edit input)
+    line = ask(story.prompt(game.turn), edit input) else return :quit
     if line.is_empty() { continue }
     typed = command.parse(line) catch mistake {
       Console.print(story.mistake(mistake))
@@ -126,15 +134,30 @@ fn take_turn(edit history: History, edit input: io.Reader) -> Move? {
           continue
         }
 
-        return move
+        return :moved(move)
       }
+      :undo(count) => if undo(edit history, count) { return :went_back }
       :moves => Console.print(story.move_list(history.moves()))
       :seam => Console.print("\n{story.weakest_seam(game.board)}")
       :hint => Console.print(story.hint(opponent.choose_move(game.board, game.turn)))
       :help => Console.print("\n{story.help(game.turn)}")
-      :quit => return none
+      :quit => return :quit
     }
   }
+}
+
+// Returns false, and says why, if the player hasn't made that many moves.
+fn undo(edit history: History, count: Count) -> Bool {
+  claim result == (count <= old history.turns.size)
+  claim if result { history.is_rewound(old history, count) } else { history == old history }
+
+  if count > history.turns.size {
+    Console.print(story.too_few_moves(history.turns.size))
+    return false
+  }
+
+  for move in history.take_back(count) { Console.print(story.taken_back(move)) }
+  true
 }
 
 // Returns none when the input ends.

@@ -283,6 +283,46 @@ test "a hunter's list of moves ends with the mouse's" with scenarios {
   })
 }
 
+// Returns the position that's shown before the first question.
+fn opening_position(options: Str, seed: u64) -> Text {
+  output = play(options, "", seed)
+  start = output.find_bytes("\n     a       b") else panic("no position is shown")
+  output[start..].cut_text("Your move, ").0
+}
+
+test "undo takes back moves and their replies, or else changes nothing" with scenarios {
+  with_program(() => {
+    played = ["undo", "GNAW e3 to e4", "hint", "a1 a2", "e4 f4"]
+    refused = ["undo 3", "undo 99999999999999999999", "undo 0", "undo two"]
+    taken = ["undo", "moves", "e4 f4", "undo 2", "moves", "undo"]
+    shown = answers_to("--side mouse", played[..] + refused + taken, seed: 5)
+    expect shown[0] == "There's no move to take back.\n"
+    expect shown[5] == "You haven't made that many moves.\n" and shown[6] == shown[5]
+    expect shown[7] == "I don't understand that. Type help to see the commands.\n"
+    expect shown[8] == shown[7]
+    expect shown[9].starts_with("Taken back: e4 f4\n\n")
+    expect shown[9].contains("The weakest seam has 25 strands")
+    expect shown[9].ends_with("The mouse is at e3, with 12 turns left before dawn.\n")
+    expect shown[10] == "1. e3 e4 / c3-d3 d4-e4\n"
+    expect shown[11] == shown[4]
+    expect shown[12]
+      == "Taken back: e4 f4\nTaken back: e3 e4\n{opening_position("--side mouse", seed: 5)}"
+    expect shown[12].ends_with("with 13 turns left before dawn.\n")
+    expect shown[13] == "No moves yet.\n" and shown[14] == shown[0]
+  })
+}
+
+test "a hunter can't take back the mouse's opening move" with scenarios {
+  with_program(() => {
+    options = "--side hunter --level easy"
+    shown = answers_to(options, ["undo 2", "pass", "undo 2", "undo", "undo", "moves"], seed: 40)
+    expect shown[0] == "There's no move to take back.\n" and shown[4] == shown[0]
+    expect shown[2] == "You haven't made that many moves.\n"
+    expect shown[3] == "Taken back: pass\n{opening_position(options, seed: 40)}"
+    expect shown[5] == "1. e2 f2\n"
+  })
+}
+
 test "a wrong option is refused" with scenarios {
   with_program(() => {
     for arguments in ["--side lion", "--seed -1", "--seed 18446744073709551616", "--level 3"] {

@@ -19,6 +19,7 @@ pub fn help(player: Side) -> Text {
       pass          do nothing this turn
     These don't use up a turn: seam (show the weakest), hint, help, quit, and
       moves         list the moves so far
+      undo          take back your last move, or your last three with undo 3
     """
 }
 
@@ -75,6 +76,13 @@ pub fn move_list(moves: [Move]) -> Text {
   }
 
   lines.join("\n")
+}
+
+pub fn taken_back(move: Move) -> Text { "Taken back: {command.spell(move)}" }
+
+pub table too_few_moves(moves_made: Size) -> Str {
+  0    => "There's no move to take back."
+  else => "You haven't made that many moves."
 }
 
 // `board` is the board after the move.
