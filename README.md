@@ -18,6 +18,7 @@ A *seam* is a set of cords that would part the lion (`L`) from every stake (`#`)
 | Either | `pass` | do nothing this turn |
 | Either | `moves` | list the moves so far, with a line for each turn and the mouse's move first |
 | Either | `undo`, `undo 3` | take back your last move or your last three, with the computer's replies |
+| Either | `retry` | go back to the last position from which following the hints would win |
 | Either | `seam`, `hint`, `help`, `quit` | see the weakest seam, the computer's choice or the rules, or leave |
 
 The hunter can't touch a cord at the mouse's knot, mend a hole, take a cord's last strand or make a cord of more than four. So a cord that's gnawed right through is gone for good, though the mouse can't run along it either.

@@ -4,7 +4,7 @@ import ./grid { Cord, Knot, knot_name }
 
 pub type Count = Size where it >= 1
 
-pub type Command = move(Move) | undo(Count) | moves | seam | hint | help | quit
+pub type Command = move(Move) | undo(Count) | retry | moves | seam | hint | help | quit
 
 pub type Mistake = not_understood | no_such_knot | not_neighbors(one: Knot, other: Knot)
 
@@ -21,6 +21,7 @@ pub fn parse(line: Str) -> Command {
 
   spaced = lowered.replace("-", " ").replace(",", " ")
   match spaced.words().filter(word => word != "to")[..] {
+    ["retry"] => :retry
     ["moves"] => :moves
     ["seam"] => :seam
     ["hint"] => :hint

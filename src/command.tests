@@ -14,6 +14,7 @@ test "the other commands" {
   expect parse("run to b4") == :move(:run(knot("b4")))
   expect parse("pass") == :move(:pass)
   expect parse(each("moves", "MOVES")) == :moves
+  expect parse(each("retry", "Retry")) == :retry
   expect parse("seam") == :seam and parse("hint") == :hint
   expect parse(each("help", "?")) == :help
   expect parse(each("quit", "Q")) == :quit

@@ -3,7 +3,11 @@ import ./board { Board, Move }
 import ./net { Cut, cut_cost, frees_lion }
 
 pub type Side = mouse | hunter
-pub type Outcome = escaped | held
+
+pub table Outcome | winner: Side {
+  escaped         | :mouse
+  held            | :hunter
+}
 
 // Dawn comes when the mouse has no turns left.
 pub type Game {

@@ -2,6 +2,7 @@
 import ./board { Move }
 import ./game { Game, Side, may_make }
 import ./opponent
+import ./setup { hints_win }
 
 // One of the player's moves, the game as they found it, and the computer's reply if it made one.
 pub data Turn { before: Game, move: Move, reply: Move? = none }
@@ -53,6 +54,24 @@ pub spec fn History.is_rewound(self, later: History, count: Int) -> Bool {
     and @turns == later.turns[..kept]
     and @player == later.player
     and @opening == later.opening
+}
+
+// This is the later history, gone back just as far as it takes for the hints to win.
+pub spec fn History.is_retry_of(self, later: History) -> Bool {
+  @is_rewound(later, later.turns.size - @turns.size)
+    and hints_win(@game, @player)
+    and not hints_win(later.game, @player)
+    and every at in @turns.size + 1..later.turns.size {
+      not hints_win(later.turns[at].before, @player)
+    }
+}
+
+// Returns the index in `turns` of the latest move that was made from a winnable position.
+pub fn History.turning_point(self) -> Size {
+  proved require not hints_win(@game, @player)
+
+  @turns.find_last_where(turn => setup.is_winnable(turn.before, @player))
+    else panic("every game starts out winnable")
 }
 
 // Returns both sides' moves, in the order that they were made.

@@ -102,7 +102,8 @@ fn take_turn(edit history: History, edit input: io.Reader) -> Action {
   claim if succeeds and result is :moved(move) {
     history.game.follows(old history.game, move)
   } else if succeeds and result is :went_back {
-    last command.parse returned :undo(count) and history.is_rewound(old history, count)
+    (last command.parse returned :undo(count) and history.is_rewound(old history, count))
+      or (last command.parse returned :retry and history.is_retry_of(old history))
   } else {
     history == old history
   }
@@ -137,6 +138,11 @@ fn take_turn(edit history: History, edit input: io.Reader) -> Action {
         return :moved(move)
       }
       :undo(count) => if undo(edit history, count) { return :went_back }
+      :retry if setup.is_winnable(game, history.player) => Console.print(story.still_winnable)
+      :retry => {
+        take_back(edit history, history.turns.size - history.turning_point())
+        return :went_back
+      }
       :moves => Console.print(story.move_list(history.moves()))
       :seam => Console.print("\n{story.weakest_seam(game.board)}")
       :hint => Console.print(story.hint(opponent.choose_move(game.board, game.turn)))
@@ -156,8 +162,14 @@ fn undo(edit history: History, count: Count) -> Bool {
     return false
   }
 
-  for move in history.take_back(count) { Console.print(story.taken_back(move)) }
+  take_back(edit history, count)
   true
+}
+
+fn take_back(edit history: History, count: Size) {
+  proved require 1 <= count <= history.turns.size
+
+  for move in history.take_back(count) { Console.print(story.taken_back(move)) }
 }
 
 // Returns none when the input ends.

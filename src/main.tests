@@ -1,6 +1,6 @@
 // These tests run the real main on a simulated machine.
 import random { Rng }
-import server/scenarios { run_command }
+import server/scenarios { run_command, start_command }
 import ./game { Game }
 import ./grid { cord_count, knot_count }
 
@@ -283,9 +283,10 @@ test "a hunter's list of moves ends with the mouse's" with scenarios {
   })
 }
 
-// Returns the position that's shown before the first question.
-fn opening_position(options: Str, seed: u64) -> Text {
-  output = play(options, "", seed)
+fn opening_position(options: Str, seed: u64) -> Text { position_in(play(options, "", seed)) }
+
+// Returns the first position that's shown, with the blank line before it.
+fn position_in(output: Str) -> Text {
   start = output.find_bytes("\n     a       b") else panic("no position is shown")
   output[start..].cut_text("Your move, ").0
 }
@@ -320,6 +321,53 @@ test "a hunter can't take back the mouse's opening move" with scenarios {
     expect shown[2] == "You haven't made that many moves.\n"
     expect shown[3] == "Taken back: pass\n{opening_position(options, seed: 40)}"
     expect shown[5] == "1. e2 f2\n"
+  })
+}
+
+// Types the lines, and then asks for each hint and plays it. The input is never closed, so the
+// program has to end by itself. Returns how many hints that took.
+fn hints_to_win_after(options: Str, lines: [Str], seed: u64) -> Int {
+  program = start_command("--seed {seed} {options}")
+  program.type_text(lines.join("\n") + "\n")
+  var hints = 0
+  while program.wait_for_exit(1s) is none {
+    program.type_text("hint\n")
+    expect program.wait_for_exit(1s) is none
+    [.., tried, _] = program.stdout().lines()[..] else panic("nothing was printed")
+    program.type_text("{tried.strip_prefix("Try: ") else panic("no hint was given")}\n")
+    hints += 1
+  }
+
+  expect program.exit_code() == 0 and program.stdout().ends_with("\nYou win.\n")
+  hints
+}
+
+test "retry rescues a stranded mouse, and leaves a winnable game alone" with scenarios {
+  set_time_limit(120s)
+  with_program(() => {
+    played = ["e3 e4", "e4 f4", "c4 c5", "d3 d4", "retry", "d5 d4", "retry", "hint"]
+    shown = answers_to("--side mouse", played, seed: 5)
+    expect shown[4] == "The hints can still win from here.\n"
+    expect shown[5].starts_with("The mouse, at d5, gnaws right through d4-d5.\n")
+    expect shown[6] == "Taken back: d5 d4\n{position_in(shown[3])}"
+    expect shown[6].ends_with("The mouse is at d3, with 9 turns left before dawn.\n")
+    expect shown[7] == "Try: e3 e4\n"
+    expect hints_to_win_after("--side mouse", played, seed: 5) == 8
+  })
+}
+
+test "retry finds the latest winnable position, in a game that was lost and regained"
+    with scenarios {
+  set_time_limit(120s)
+  with_program(() => {
+    played = ["c2 b2", "c1 b1", "c1 b1", "e1 f1", "e1 f1", "retry", "hint", "undo 2", "retry"]
+    options = "--side mouse --level hard"
+    shown = answers_to(options, played, seed: 4)
+    expect shown[5] == "Taken back: e1 f1\nTaken back: e1 f1\n{position_in(shown[2])}"
+    expect shown[5].ends_with("The mouse is at c1, with 9 turns left before dawn.\n")
+    expect shown[6] == "Try: c3 b3\n"
+    expect shown[8] == "Taken back: c2 b2\n{opening_position(options, seed: 4)}"
+    expect shown[8].ends_with("with 12 turns left before dawn.\n")
   })
 }
 

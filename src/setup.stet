@@ -24,7 +24,7 @@ pub fn new_game(seed: u64, player: Side, level: Level) -> Game {
   claim result.outcome() is none and result.turn == :mouse
 
   // A player who moves as the computer would is going to win.
-  claim forecast(result.board, result.turn, result.mouse_turns_left) == goal(player)
+  claim hints_win(result, player)
 
   (board, turns) = find_close_board(seed)
   night = match player {
@@ -107,6 +107,21 @@ pub fn following_hints_wins(seed: u64, player: Side, level: Level) -> Bool {
   var game = new_game(seed, player, level)
   follow_hints(edit game, player)
   game.outcome() == if player == :mouse { :escaped } else { :held }
+}
+
+// Following every hint from here would win, with the turns that are left.
+pub spec fn hints_win(game: Game, player: Side) -> Bool {
+  forecast(game.board, game.turn, game.mouse_turns_left) == goal(player)
+}
+
+// This plays out the rest of the game, so it takes as long as that many turns do.
+pub fn is_winnable(game: Game, player: Side) -> Bool {
+  claim terminates
+  claim succeeds and result == hints_win(game, player)
+
+  var finished = game
+  follow_hints(edit finished, player)
+  finished.outcome()?.winner == player
 }
 
 // This is apart from the setting up, which isn't proved to end.

@@ -8,6 +8,7 @@ import ./picture
 import ./seam { Seam }
 
 pub const title = "THE MOUSE AND THE NET"
+pub const still_winnable = "The hints can still win from here."
 
 pub fn help(player: Side) -> Text {
   """
@@ -20,6 +21,7 @@ pub fn help(player: Side) -> Text {
     These don't use up a turn: seam (show the weakest), hint, help, quit, and
       moves         list the moves so far
       undo          take back your last move, or your last three with undo 3
+      retry         go back to where following the hints would last have won
     """
 }
 
@@ -114,7 +116,7 @@ pub fn ending(board: Board, outcome: Outcome, player: Side) -> Text {
     {event}
     {seam_title}: {cord_list(board, weakest)}.
     {measure(board, weakest)}
-    {if has_escaped == (player == :mouse) { "You win." } else { "You lose." }}
+    {if outcome.winner == player { "You win." } else { "You lose." }}
     """
 }
 
