@@ -49,6 +49,14 @@ The ending shows the seam that tore or held. The shaded part of the net goes wit
     The weakest seam has 16 strands, and the lion's strength is 17.
     You lose.
 
+A win ends the program. After a loss, you're told the *turning point*, which is the last move that you made while following every hint would still have won:
+
+    The game turned on your move 6, d3-e3 a3-b3.
+    Following the hints from there, starting with a1-a2 d1-d2, would have won.
+    Type retry, undo, moves or quit:
+
+`retry` takes back that move and all of the later ones. It works in play too, unless the hints can still win from where you are. Finding the turning point can take a few seconds. `undo`, `retry` and `moves` use up no turn, and a hunter can't take back the mouse's opening move.
+
 ## What's proved
 These hold for every net, wherever the mouse is.
 - The lion escapes exactly when some cut between him and the stakes has fewer strands than his strength. Otherwise the hunter wins exactly when the mouse has no turns left. Nobody moves after either.

@@ -52,6 +52,8 @@ fn run(options: Options) {
   loop {
     if history.game.outcome() is some(outcome) {
       Console.print("\n{story.ending(history.game.board, outcome, player)}")
+      if outcome.winner == player { return }
+      if offer_retry(edit history, edit input) { continue }
       return
     }
 
@@ -148,6 +150,33 @@ fn take_turn(edit history: History, edit input: io.Reader) -> Action {
       :hint => Console.print(story.hint(opponent.choose_move(game.board, game.turn)))
       :help => Console.print("\n{story.help(game.turn)}")
       :quit => return :quit
+    }
+  }
+}
+
+// Says where a lost game turned, and asks until the player goes back. Returns false if they quit.
+fn offer_retry(edit history: History, edit input: io.Reader) -> Bool {
+  proved require history.game.outcome() is some(outcome) and outcome.winner != history.player
+
+  // The ending has to be out before the search, which can take seconds. Any loss of output is
+  // reported when the program exits.
+  _ = Stdout.flush()
+  at = history.turning_point()
+  turn = history.turns[at]
+  hint = opponent.choose_move(turn.before.board, history.player)
+  Console.print(story.turning_point(at + 1, turn.move, hint))
+  loop {
+    line = ask(story.prompt_after_loss, edit input) else return false
+    typed = command.parse(line) catch _ { continue }
+    match typed {
+      :retry => {
+        take_back(edit history, history.turns.size - at)
+        return true
+      }
+      :undo(count) => if undo(edit history, count) { return true }
+      :moves => Console.print(story.move_list(history.moves()))
+      :quit => return false
+      :move(_) | :seam | :hint | :help => {}
     }
   }
 }

@@ -13,9 +13,12 @@ fn play(options: Str, input: Str, seed: u64 = 3) -> Text {
   finished.stdout
 }
 
+// Returns what's printed before the player is told where a lost game turned.
+fn up_to_turning_point(output: Str) -> Text { output.cut_text("The game turned on your move ").0 }
+
 test "a mouse that only waits loses at dawn" with scenarios {
   with_program(() => {
-    output = play("--side mouse --level hard", "pass\n".repeat(20))
+    output = up_to_turning_point(play("--side mouse --level hard", "pass\n".repeat(20)))
     expect output.contains("with 11 turns left before dawn")
     expect output.count("The mouse waits.") == 11
     expect output.contains("The seam that held") and output.ends_with("You lose.\n")
@@ -24,14 +27,14 @@ test "a mouse that only waits loses at dawn" with scenarios {
 
 test "a hunter who only waits loses the lion" with scenarios {
   with_program(() => {
-    output = play("--side hunter", "pass\n".repeat(20))
+    output = up_to_turning_point(play("--side hunter", "pass\n".repeat(20)))
     expect output.contains("The seam that tore") and output.ends_with("You lose.\n")
   })
 }
 
 test "a hunter who borrows rope that the net can't spare loses at once" with scenarios {
   with_program(() => {
-    output = play("--side hunter", "pass\npass\ne3-f3 a1-b1\npass\n")
+    output = up_to_turning_point(play("--side hunter", "pass\npass\ne3-f3 a1-b1\npass\n"))
     expect output.contains("The hunter takes a strand from e3-f3, and adds it to a1-b1.")
     expect output.count("The mouse, at") == 3 and output.count("The hunter waits.") == 2
     expect output.contains("The seam that tore")
@@ -41,7 +44,8 @@ test "a hunter who borrows rope that the net can't spare loses at once" with sce
 
 test "a borrowed strand is tied in its new place before the lion bursts free" with scenarios {
   with_program(() => {
-    output = play("--side hunter --level easy", "pass\npass\na1-b1 a1-a2\n", seed: 40)
+    typed = "pass\npass\na1-b1 a1-a2\n"
+    output = up_to_turning_point(play("--side hunter --level easy", typed, seed: 40))
     expect output.contains("The hunter takes a strand from a1-b1, and adds it to a1-a2.")
     expect output.count("The mouse, at") == 3
     expect output.ends_with("has 21 strands, and the lion's strength is 22.\nYou lose.\n")
@@ -115,7 +119,7 @@ test "the computer hunter takes the mend that leaves the strongest seam" with sc
 test "a hunter who can't stop the next bite is still given the search's mend" with scenarios {
   with_program(() => {
     typed = "pass\npass\nc3-d3 e4-e5\nhint\nc3-d3 a2-b2\n"
-    output = play("--side hunter --level easy", typed, seed: 40)
+    output = up_to_turning_point(play("--side hunter --level easy", typed, seed: 40))
     expect output.contains("Try: c3-d3 a2-b2\n")
     expect output.contains("to a2-b2.\nThe mouse, at f3, gnaws right through f3-g3.\n")
     expect output.ends_with("You lose.\n")
@@ -157,12 +161,32 @@ fn random_move(side: Side, edit rng: Rng) -> Move {
   }
 }
 
+fn is_won_by_hints(take game: Game, player: Side) -> Bool {
+  while game.outcome() is none { game.play(opponent.choose_move(game.board, game.turn)) }
+  game.board.is_lion_free() == (player == :mouse)
+}
+
+// `made` has each of the player's moves, with the game that they made it in.
+fn told_turning_point(made: [(Game, Move)], player: Side) -> Text {
+  var told = ""
+  for at, (game, move) in made {
+    if not is_won_by_hints(game, player) { continue }
+    hint = command.spell(opponent.choose_move(game.board, player))
+    told = "The game turned on your move {at + 1}, {command.spell(move)}.\n"
+      + "Following the hints from there, starting with {hint}, would have won.\n"
+  }
+
+  "{told}Type retry, undo, moves or quit:\n"
+}
+
 // Plays a game with no terminal. Returns what the player would type, and what they should be shown.
 fn script_game(take game: Game, player: Side, edit rng: Rng) -> (Text, Text) {
-  var typed = "", shown = ""
+  var typed = "", shown = "", made = List<(Game, Move)>()
   loop {
     if game.outcome() is some(outcome) {
-      return (typed, "{shown}\n{story.ending(game.board, outcome, player)}\n")
+      shown.add("\n{story.ending(game.board, outcome, player)}\n")
+      if not is_won_by_hints(game, player) { shown.add(told_turning_point(made, player)) }
+      return (typed, shown)
     }
 
     side = game.turn
@@ -180,6 +204,8 @@ fn script_game(take game: Game, player: Side, edit rng: Rng) -> (Text, Text) {
         reason = game.board.refusal(move) else break
         shown.add("{story.refusal(reason)}\n{prompt}\n")
       }
+
+      made.push((game, move))
     }
 
     game.play(move)
@@ -255,7 +281,7 @@ test "the hunter can't move the mouse" with scenarios {
 fn answers_to(options: Str, lines: [Str], seed: u64) -> List<Text> {
   var parts = List<Text>()
   for line in play(options, lines.join("\n") + "\n", seed).lines() {
-    if line.starts_with("Your move, ") {
+    if line.starts_with("Your move, ") or line == "Type retry, undo, moves or quit:" {
       parts.push("")
     } else if not parts.is_empty() {
       parts[parts.size - 1].add("{line}\n")
@@ -368,6 +394,79 @@ test "retry finds the latest winnable position, in a game that was lost and rega
     expect shown[6] == "Try: c3 b3\n"
     expect shown[8] == "Taken back: c2 b2\n{opening_position(options, seed: 4)}"
     expect shown[8].ends_with("with 12 turns left before dawn.\n")
+  })
+}
+
+fn lost_on(move: Str, hint: Str) -> Text {
+  "You lose.\nThe game turned on your move {move}.\n"
+    + "Following the hints from there, starting with {hint}, would have won.\n"
+}
+
+test "a hunter who frees the lion can list his moves, undo one and retry" with scenarios {
+  set_time_limit(120s)
+  with_program(() => {
+    options = "--side hunter --level easy"
+    played = ["pass", "pass", "a1-b1 a1-a2", "moves", "undo 4", "undo", "retry"]
+    shown = answers_to(options, played, seed: 40)
+    expect shown[2].ends_with(lost_on("1, pass", "c3-d3 f2-f3"))
+    expect shown[3] == "1. e2 f2 / pass\n2. f3 f2 / pass\n3. f3 f2 / a1-b1 a1-a2\n"
+    expect shown[4] == "You haven't made that many moves.\n"
+    expect shown[5] == "Taken back: a1-b1 a1-a2\n{position_in(shown[1])}"
+    expect shown[5].ends_with("The mouse is at f3, with 4 turns left before dawn.\n")
+    expect shown[6] == "Taken back: pass\nTaken back: pass\n{opening_position(options, seed: 40)}"
+    expect shown[6].ends_with("The mouse is at e2, with 6 turns left before dawn.\n")
+    expect hints_to_win_after(options, played, seed: 40) == 6  // One for each turn that is left.
+  })
+}
+
+test "after a loss, other lines only get the question again, and retry can win" with scenarios {
+  set_time_limit(120s)
+  with_program(() => {
+    lost = ["pass", "pass", "c3-d3 f1-g1", "c3-d3 b2-c2", "d3-e3 a5-b5", "d3-e3 a3-b3", "moves"]
+    ignored = ["hint", "pass", "a1-a2 d1-d2", "help", "seam", "", "undo 0", "z9 z8"]
+    played = lost[..] + ignored + ["retry", "a1-a2 d1-d2", "moves"]
+    shown = answers_to("--side hunter --level easy", played, seed: 72)
+    expect shown[5].ends_with(lost_on("6, d3-e3 a3-b3", "a1-a2 d1-d2"))
+    expect shown[6].ends_with("\n6. f4 g4 / d3-e3 a3-b3\n7. f2 f1\n")
+    expect shown[7..15].all(answer => answer.is_empty())
+    expect shown[15] == "Taken back: d3-e3 a3-b3\n{position_in(shown[4])}"
+    expect shown[15].ends_with("The mouse is at f4, with 1 turn left before dawn.\n")
+    expect shown.size == 17 and shown[16].ends_with("You win.\n")
+  })
+}
+
+test "a mouse that waits all night is taken back to its last chance" with scenarios {
+  set_time_limit(120s)
+  with_program(() => {
+    played = List.filled(19, "pass"[..]) + ["retry", "moves"]
+    shown = answers_to("--side mouse --level easy", played, seed: 7)
+    expect shown[18].contains("Dawn breaks.") and shown[18].ends_with(lost_on("4, pass", "b3 c3"))
+    expect shown[19] == "Taken back: pass\n".repeat(16) + position_in(shown[2])
+    expect shown[19].ends_with("with 16 turns left before dawn.\n")
+    expect shown[20].lines().size == 3 and shown[20].ends_with("\n3. pass / a4-a5 e2-f2\n")
+  })
+}
+
+test "the turning point is found afresh for a second loss" with scenarios {
+  set_time_limit(120s)
+  with_program(() => {
+    lost = ["pass", "pass", "c3-d3 f1-g1", "c3-d3 b2-c2", "d3-e3 a5-b5", "d3-e3 a3-b3"]
+    other = List.filled(6, "pass"[..])
+    options = "--side hunter --level easy"
+    alone = answers_to(options, other, seed: 72)
+    again = answers_to(options, lost[..] + ["undo 6"] + other, seed: 72)
+    expect again[7..] == alone
+    expect alone.join("").contains("You lose.\nThe game turned on your move ")
+    expect not alone.join("").contains("your move 6, ")
+  })
+}
+
+test "quitting after a loss, or the end of the input, prints nothing more" with scenarios {
+  set_time_limit(120s)
+  with_program(() => {
+    typed = "pass\npass\na1-b1 a1-a2\n" + each("", "quit\nmoves\n", "q\nmoves\n")
+    expect play("--side hunter --level easy", typed, seed: 40)
+      .ends_with("{lost_on("1, pass", "c3-d3 f2-f3")}Type retry, undo, moves or quit:\n")
   })
 }
 

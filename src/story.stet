@@ -9,6 +9,7 @@ import ./seam { Seam }
 
 pub const title = "THE MOUSE AND THE NET"
 pub const still_winnable = "The hints can still win from here."
+pub const prompt_after_loss = "Type retry, undo, moves or quit:"
 
 pub fn help(player: Side) -> Text {
   """
@@ -117,6 +118,14 @@ pub fn ending(board: Board, outcome: Outcome, player: Side) -> Text {
     {seam_title}: {cord_list(board, weakest)}.
     {measure(board, weakest)}
     {if outcome.winner == player { "You win." } else { "You lose." }}
+    """
+}
+
+// `better` is the hint that the player would have had in place of that move.
+pub fn turning_point(number: Int, made: Move, better: Move) -> Text {
+  """
+    The game turned on your move {number}, {command.spell(made)}.
+    Following the hints from there, starting with {command.spell(better)}, would have won.
     """
 }
 
