@@ -104,8 +104,7 @@ fn take_turn(edit history: History, edit input: io.Reader) -> Action {
   claim if succeeds and result is :moved(move) {
     history.game.follows(old history.game, move)
   } else if succeeds and result is :went_back {
-    (last command.parse returned :undo(count) and history.is_rewound(old history, count))
-      or (last command.parse returned :retry and history.is_retry_of(old history))
+    went_back_as_typed(old history, history)
   } else {
     history == old history
   }
@@ -122,6 +121,8 @@ fn take_turn(edit history: History, edit input: io.Reader) -> Action {
   game = history.game
   Console.print("\n{story.position(game)}")
   loop {
+    invariant history == old history
+
     line = ask(story.prompt(game.turn), edit input) else return :quit
     if line.is_empty() { continue }
     typed = command.parse(line) catch mistake {
@@ -158,6 +159,21 @@ fn take_turn(edit history: History, edit input: io.Reader) -> Action {
 fn offer_retry(edit history: History, edit input: io.Reader) -> Bool {
   proved require history.game.outcome() is some(outcome) and outcome.winner != history.player
 
+  // Whatever is typed, the game goes back as it was asked to or not at all.
+  claim if succeeds and result {
+    went_back_as_typed(old history, history)
+  } else {
+    history == old history
+  }
+
+  // The move that's named is the turning point, with the hint that the player would have had.
+  claim before story.turning_point(number, made, better) {
+    (old history).is_turning_point(number - 1)
+      and made == (old history).turns[number - 1].move
+      and better
+        == opponent.choose_move((old history).turns[number - 1].before.board, (old history).player)
+  }
+
   // The ending has to be out before the search, which can take seconds. Any loss of output is
   // reported when the program exits.
   _ = Stdout.flush()
@@ -166,6 +182,8 @@ fn offer_retry(edit history: History, edit input: io.Reader) -> Bool {
   hint = opponent.choose_move(turn.before.board, history.player)
   Console.print(story.turning_point(at + 1, turn.move, hint))
   loop {
+    invariant history == old history
+
     line = ask(story.prompt_after_loss, edit input) else return false
     typed = command.parse(line) catch _ { continue }
     match typed {
@@ -179,6 +197,11 @@ fn offer_retry(edit history: History, edit input: io.Reader) -> Bool {
       :move(_) | :seam | :hint | :help => {}
     }
   }
+}
+
+spec fn went_back_as_typed(from: History, to: History) -> Bool {
+  (last command.parse returned :undo(count) and to.is_rewound(from, count))
+    or (last command.parse returned :retry and to.is_retry_of(from))
 }
 
 // Returns false, and says why, if the player hasn't made that many moves.
@@ -197,6 +220,7 @@ fn undo(edit history: History, count: Count) -> Bool {
 
 fn take_back(edit history: History, count: Size) {
   proved require 1 <= count <= history.turns.size
+  claim history.is_rewound(old history, count)
 
   for move in history.take_back(count) { Console.print(story.taken_back(move)) }
 }
