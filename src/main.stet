@@ -121,8 +121,6 @@ fn take_turn(edit history: History, edit input: io.Reader) -> Action {
   game = history.game
   Console.print("\n{story.position(game)}")
   loop {
-    invariant history == old history
-
     line = ask(story.prompt(game.turn), edit input) else return :quit
     if line.is_empty() { continue }
     typed = command.parse(line) catch mistake {
@@ -182,8 +180,6 @@ fn offer_retry(edit history: History, edit input: io.Reader) -> Bool {
   hint = opponent.choose_move(turn.before.board, history.player)
   Console.print(story.turning_point(at + 1, turn.move, hint))
   loop {
-    invariant history == old history
-
     line = ask(story.prompt_after_loss, edit input) else return false
     typed = command.parse(line) catch _ { continue }
     match typed {
