@@ -69,8 +69,11 @@ These hold for every net, wherever the mouse is.
 - A hunter's move *holds* if it's legal, the lion is still held after it, and no bite then frees him. If any move holds, the computer hunter makes one that does, and nothing that the mouse does on its next turn frees the lion.
 - He makes the move that his search chose, unless it doesn't hold and another does. Then no move that holds leaves more strands in the weakest seam than the one that he makes.
 - At the terminal, your opponent's move and your hint are always the computer's choice, and the game is set up with the seed, side and level that the options give.
-- Whatever you type in a turn, the game changes by the legal move that your line was read as, or not at all. A refused move changes nothing.
-- Finding the seam and choosing the computer's move always finish, and don't crash unless the stack or memory runs out.
+- Whatever you type in a turn, the game changes by the legal move that your line was read as, goes back as an `undo` or a `retry` asks, or doesn't change at all. After a loss, it can only go back. A refused move changes nothing.
+- If you play on from one of your turns and then take those moves back, the game and its list of moves are exactly as they were. That includes the holes and the turns left.
+- When `retry` goes back, following every hint from there wins, and it wouldn't from where you were or from any of your turns in between.
+- Every lost game has a turning point. The move that's named is the latest that you made while the hints would still have won, and the hint that's named is the one that you'd have had.
+- Finding the seam, choosing the computer's move and finding the turning point always finish, and don't crash unless the stack or memory runs out.
 
 These hold for every seed, side and level, provided that setting up finishes.
 - No game is over before its first move, and the side and the level don't change the net.
@@ -78,9 +81,11 @@ These hold for every seed, side and level, provided that setting up finishes.
 
 ## What's only tested
 - That setting up finishes. It weaves nets until one makes a close game. Each rehearsal is proved to end, but nothing proves that one will be close.
-- Reading commands and the answer about your side, that a legal move that's typed gets played, and which reason is given for a refusal.
+- Reading commands and the answer about your side, that a legal move, an `undo` or a `retry` that's typed gets carried out, and which reason is given for a refusal.
+- What `moves` lists. It's compared with a replay of the moves that are left, through a random mix of moves, undos and retries.
+- That a win ends the program, and that the ending of a loss is written before the turning point is looked for.
 - Following hints at the terminal. Every move is tested to read back as a hint spells it, and the built program is played by its hints on 21 seeds, on both sides of the hard level.
-- All that's printed: the net, the seam's cords, the ending's words and who is told they've won. The listed seam is compared with a slow model that uses no flows, and the drawn one is read back from the picture. Whole games of random moves are compared line by line with the same games played with no terminal.
+- All that's printed: the net, the seam's cords, the ending's words, the lines about going back and who is told they've won. The listed seam is compared with a slow model that uses no flows, and the drawn one is read back from the picture. Whole games of random moves are compared line by line with the same games played with no terminal.
 - Which of several equally good moves that hold the hunter takes. It's compared with a slow model that ranks every move.
 - That 18 seeds keep their nets and their dawns, that a net starts with four stakes and three strands to spare, and how far each level moves the dawn.
 - That looking ahead helps the computer, and that a hunter who only passes loses, on a few seeds. The computer's estimate of a net is compared with a list of every cut, on nets that have few.
