@@ -1,7 +1,7 @@
 # Notes
 
 ## Open questions
-None.
+- Should `--turns` allow a night that the hints can't win? The ticket gives 2 to 25 turns, but on any net a mouse's hints lose a night that's too short, and a hunter's lose one that's too long. That would break rules 9 and 13, which the ticket doesn't name, so such a night is refused. On seed 5, a mouse may have 11 to 25 turns and a hunter 2 to 10. So no mouse gets fewer than 10, and no hunter more than 13. To allow the rest, those rules have to change, and `retry` and a loss need something to say when there's no turning point.
 
 ## Rules that must always hold
 1. The lion escapes exactly when the cheapest cut between him and the stakes is below his strength. A tie holds him.
@@ -12,18 +12,23 @@ None.
 6. A move that's refused, or a line that I mistype, costs me nothing.
 7. The same seed gives the same net, and it's never lost before I've moved.
 8. A move is refused only if the rules forbid it, and it changes only the cords that it names.
-9. If I follow every hint from the first move, I win, on either side and at any level.
+9. If I follow every hint from the first move, I win, on either side, at any level and with any `--turns` that starts a game.
 10. Neither the computer nor a hint maroons the mouse, with holes between it and the lion or every stake, unless that bite frees the lion.
 11. If any move of the hunter's would leave the lion held and the mouse with no bite that frees him, the computer hunter makes such a move, and a hunter's hint gives one. Such a move *holds*, and a pass counts as a move.
 12. Once moves are taken back, the game is exactly as it was before them, and goes on as if I had never made them.
 13. After `retry`, following every hint wins, and `retry` takes back no more moves than that needs. Every lost game has a turning point.
+14. In a game with `--turns N`, dawn comes after exactly N turns of the mouse, unless the lion is free by then.
+15. A seed gives the same net with or without `--turns`.
+16. The options in the line that names a game start that same game again.
 
 ## Other rules
 - A player may borrow a strand that frees the lion, with no warning, and loses by it. The net is judged once the strand is tied in its new place, and not while it's in his hand.
 - A seed gives the same net for either side and at every level. The level only moves the dawn, and the computer always plays the same way.
 - A seed keeps its net and its dawn from version to version, except where a change to the computer's play changes its rehearsals.
 - The computer hunter makes the move that his search chooses, unless it doesn't hold and another does. Then he takes the one that holds and leaves the most strands in the weakest seam. Of equals, a pass comes first, and then the mend that's first in alphabetical order, as a hint spells it.
-- Dawn is set by a rehearsal in which the computer plays itself, and only nets where the lion gets free on turn 10 to 14 are used. If that's turn T, a mouse player gets T turns on hard, T + 2 on normal and T + 5 on easy. A hunter player has to last T - 1, T - 2 or T - 4.
+- Without `--turns`, dawn is set by a rehearsal in which the computer plays itself, and only nets where the lion gets free on turn 10 to 14 are used. If that's turn T, a mouse player gets T turns on hard, T + 2 on normal and T + 5 on easy. A hunter player has to last T - 1, T - 2 or T - 4.
+- `--turns N` takes a whole number from 2 to 25, and can't be given with `--level`. A mouse needs N to be at least T, and a hunter needs it to be below T. Any other N is refused as a wrong option, and the line gives the range for that side and seed. If I'm asked for my side, that refusal comes after my answer.
+- With `--turns` and no seed, the program picks a net on which the hints win that night. It refuses only a night that no net would suit, which is under 10 turns for a mouse or over 13 for a hunter.
 - The weakest seam starts with three strands more than the lion's strength, and the mouse starts on the lion's middle knot.
 - The mouse may run over the lion and the stakes. A player may maroon it, and the game still goes on until dawn.
 - Of several equally weak seams, the one closest to the lion is shown.
