@@ -31,7 +31,7 @@ fn History.await_player(edit self) {
 test "after any mix of moves, undos and retries, the game is a replay of the moves that are left" {
   set_time_limit(120s)
   player = each(Side.all)
-  start = setup.new_game(8, player, :hard)
+  start = setup.new_game(8, player, :level(:hard))
   var rng = random.new(1), history = History.new(start, player), made = List<Move>()
   var undos = 0, retries = 0
   history.await_player()

@@ -35,10 +35,10 @@ fn run(options: Options) {
   claim before story.ending(board, outcome, _) { (outcome == :escaped) == board.is_lion_free() }
 
   // The game is the one that was asked for.
-  claim before setup.new_game(seed, player, level) {
+  claim before setup.new_game(seed, player, night) {
     seed == (options.seed else seed)
       and player == (options.side else player)
-      and level == options.level
+      and night == :level(options.level)
   }
 
   var input = io.stdin()
@@ -48,7 +48,7 @@ fn run(options: Options) {
   Console.print("\n{story.help(player)}\n")
   Console.print("This game is --seed {seed} --side {player.name} --level {options.level.name}")
 
-  var history = History.new(setup.new_game(seed, player, options.level), player)
+  var history = History.new(setup.new_game(seed, player, :level(options.level)), player)
   loop {
     if history.game.outcome() is some(outcome) {
       Console.print("\n{story.ending(history.game.board, outcome, player)}")

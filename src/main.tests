@@ -217,7 +217,7 @@ test "all that's printed in a game of random moves is about the game as it stand
   set_time_limit(120s)
   (player, level) = (each(Side.all), each(Level.all))
   var rng = random.new(Int(level))
-  (typed, shown) = script_game(setup.new_game(3, player, level), player, edit rng)
+  (typed, shown) = script_game(setup.new_game(3, player, :level(level)), player, edit rng)
   options = "--side {player.name} --level {level.name}"
   with_program(() => {
     expect play(options, typed)

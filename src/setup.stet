@@ -1,7 +1,8 @@
 // Turns a seed into a close game.
 //
 // Some nets last twice as long as others, so no one length of night suits them all. The computer
-// rehearses each net against itself, and dawn is set by how long that took.
+// rehearses each net against itself, and how long that took sets the dawn, or limits the player's
+// choice of one.
 import random
 import ./board { Board }
 import ./game { Game, Outcome, Side }
@@ -12,6 +13,18 @@ import ./weave
 const shortest_rehearsal = 10
 const longest_rehearsal = 14
 
+pub const shortest_night = 2
+pub const longest_night = 25
+
+// How many turns the mouse has before dawn.
+pub type Turns = Int where shortest_night <= it <= longest_night
+
+// How the player chose the length of the night.
+pub type Night = level(Level) | turns(Turns)
+
+// The hints would lose the night that was asked for. These are the ones that they'd win.
+pub data Unwinnable { shortest: Turns, longest: Turns }
+
 // How many turns the player may do worse than the computer did in the rehearsal, and still win.
 pub table Level | mouse_grace: Int | hunter_grace: Int {
   easy          | 5                | 3
@@ -19,25 +32,40 @@ pub table Level | mouse_grace: Int | hunter_grace: Int {
   hard          | 0                | 0
 }
 
-pub fn new_game(seed: u64, player: Side, level: Level) -> Game {
+pub fn new_game(seed: u64, player: Side, night: Night) -> Game {
   // Nobody has won or lost before the first move, which is the mouse's.
-  claim result.outcome() is none and result.turn == :mouse
+  claim if succeeds { result.outcome() is none and result.turn == :mouse }
 
   // A player who moves as the computer would is going to win.
-  claim hints_win(result, player)
+  claim if succeeds { hints_win(result, player) }
 
-  (board, turns) = find_close_board(seed)
-  night = match player {
-    :mouse => turns + level.mouse_grace
-    :hunter => turns - 1 - level.hunter_grace
+  // A level is never refused.
+  claim if night is :level(_) { succeeds }
+
+  (board, freed_on) = find_close_board(seed)
+  match night {
+    :level(level) if player == :mouse => Game.new(board, freed_on + level.mouse_grace)
+    :level(level) => Game.new(board, freed_on - 1 - level.hunter_grace)
+    :turns(turns) => {
+      check_winnable(turns, player, freed_on)
+      Game.new(board, turns)
+    }
   }
-
-  Game.new(board, night)
 }
 
-pub proof fn only_the_seed_decides_the_net(seed: u64, player: Side, level: Level) {
-  claim if new_game(seed, player, level) returns game {
-    if new_game(seed, :mouse, :hard) returns other { game.board == other.board }
+// `freed_on` is the turn on which the lion got free in the net's rehearsal.
+fn check_winnable(turns: Turns, player: Side, freed_on: Int) {
+  (shortest, longest) = match player {
+    :mouse => (freed_on, longest_night)
+    :hunter => (shortest_night, freed_on - 1)
+  }
+
+  if turns < shortest or turns > longest { fail Unwinnable { shortest, longest } }
+}
+
+pub proof fn only_the_seed_decides_the_net(seed: u64, player: Side, night: Night) {
+  claim if new_game(seed, player, night) returns game {
+    if new_game(seed, :mouse, :level(:hard)) returns other { game.board == other.board }
   }
 }
 
@@ -100,11 +128,11 @@ spec fn has_gone_alike(start: Board, night: Int, rehearsal: Game) -> Bool {
 }
 
 // Plays a real game by its hints. The program never calls this, but it's proved for every seed.
-pub fn following_hints_wins(seed: u64, player: Side, level: Level) -> Bool {
-  claim succeeds and result
+pub fn following_hints_wins(seed: u64, player: Side, night: Night) -> Bool {
+  claim if succeeds { result } else { night is :turns(_) and fails Unwinnable }
   claim never panics except ["deep recursion"]
 
-  var game = new_game(seed, player, level)
+  var game = new_game(seed, player, night)
   follow_hints(edit game, player)
   game.outcome() == if player == :mouse { :escaped } else { :held }
 }
