@@ -1,12 +1,13 @@
 // Plays one game of The Mouse and the Net, a line at a time.
 import cli
 import io
+import system
 import ./board { Move }
 import ./command { Count }
 import ./game { Side, may_make }
 import ./history { History }
 import ./opponent
-import ./setup { Level }
+import ./setup { Level, Night, Turns, Unwinnable }
 import ./story
 
 // Seeds that the program picks are short, so that they're easy to pass on.
@@ -14,20 +15,43 @@ const picked_seeds = 100_000
 
 // A mouse gnaws at the net that holds a lion, while a hunter mends it.
 data Options {
-  side: Side?,             // who you play; you're asked if this is left out
-  seed: u64?,              // the same seed gives the same net
-  level: Level = :normal,  // how much the length of the night favors you
+  side: Side?,    // who you play; you're asked if this is left out
+  seed: u64?,     // the same seed gives the same net
+  level: Level?,  // how much the length of the night favors you; normal by default
+
+  // the mouse's turns before dawn, in place of a level: 2 to 25, if the hints can win
+  turns: Turns?,
+}
+  where level is none or turns is none,
+    "--turns takes the place of --level, so give only one of them"
+
+Options is cli.Cli {
+  side as "--side", seed as "--seed N", level as "--level", turns as "--turns N"
 }
 
-Options is cli.Cli { side as "--side", seed as "--seed N", level as "--level" }
+fn Options.night(self) -> Night {
+  if @turns is some(turns) { :turns(turns) } else { :level(@level else :normal) }
+}
 
 // How a turn ended.
 type Action = moved(Move) | went_back | quit
 
 fn main() -> u8 {
-  options = cli.read<Options>("mouse-net") catch e { return cli.report(e) }
-  run(options) catch e { return io.report(1, "mouse-net: {e}") }
+  options = cli.read<Options>("mouse-net") catch e {
+    // cli's own messages don't all say which numbers would do.
+    return if e.name == "--turns" { refuse(story.unusable_turns) } else { cli.report(e) }
+  }
+
+  run(options) catch e {
+    if e is Unwinnable(refusal) { return refuse(story.unwinnable(refusal)) }
+    return io.report(1, "mouse-net: {e}")
+  }
+
   0
+}
+
+fn refuse(message: Str) -> u8 {
+  cli.report(cli.invalid("mouse-net", system.unquoted_line(message)))
 }
 
 fn run(options: Options) {
@@ -36,19 +60,23 @@ fn run(options: Options) {
 
   // The game is the one that was asked for.
   claim before setup.new_game(seed, player, night) {
-    seed == (options.seed else seed)
-      and player == (options.side else player)
-      and night == :level(options.level)
+    seed == (options.seed else seed) and player == (options.side else player) and match night {
+      :turns(turns) => options.turns == turns
+      :level(level) => options.turns is none and level == (options.level else :normal)
+    }
   }
 
   var input = io.stdin()
-  Console.print(story.title)
+  if options.side is none { Console.print(story.title) }
   player = options.side else ask_side(edit input) else return
   seed = options.seed else u64(Random.below(picked_seeds))
-  Console.print("\n{story.help(player)}\n")
-  Console.print("This game is --seed {seed} --side {player.name} --level {options.level.name}")
+  night = options.night()
+  var history = History.new(setup.new_game(seed, player, night), player)
 
-  var history = History.new(setup.new_game(seed, player, :level(options.level)), player)
+  // The title waits if it can, so that a night that's refused prints no more than any wrong option.
+  if options.side is not none { Console.print(story.title) }
+  Console.print("\n{story.help(player)}\n")
+  Console.print(story.name_of_game(seed, player, night))
   loop {
     if history.game.outcome() is some(outcome) {
       Console.print("\n{story.ending(history.game.board, outcome, player)}")

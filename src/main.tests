@@ -477,3 +477,119 @@ test "a wrong option is refused" with scenarios {
     }
   })
 }
+
+test "--turns sets the night of the seed's own net, and retry counts by it" with scenarios {
+  set_time_limit(120s)
+  with_program(() => {
+    normal = play("--side mouse", "", seed: 5)
+    expect normal.contains("\nThis game is --seed 5 --side mouse --level normal\n")
+    expect normal.contains("has 25 strands, and the lion's strength is 22.\n")
+    expect normal.contains("The mouse is at d3, with 13 turns left")
+    expect play("--side mouse --turns 12", "", seed: 5)
+      == normal.replace("--level normal", "--turns 12").replace("13 turns left", "12 turns left")
+
+    played = ["e3 e4", "e4 f4", "c4 c5", "retry"]
+    shown = answers_to("--side mouse --turns 12", played, seed: 5)
+    expect shown[3] == "Taken back: c4 c5\n{position_in(shown[1])}"
+    expect shown[3].ends_with("The mouse is at e4, with 10 turns left before dawn.\n")
+    expect answers_to("--side mouse", played, seed: 5)[3] == "The hints can still win from here.\n"
+  })
+}
+
+test "dawn, the turning point and undo all count by --turns" with scenarios {
+  set_time_limit(120s)
+  with_program(() => {
+    options = "--side mouse --turns 15"
+    shown = answers_to(options, List.filled(15, "pass"[..]) + ["undo 15"], seed: 5)
+    expect shown[13].ends_with("with 1 turn left before dawn.\n")
+    expect shown[14].contains("Dawn breaks.") and shown[14].ends_with(lost_on("5, pass", "e4 e3"))
+    expect shown[15] == "Taken back: pass\n".repeat(15) + opening_position(options, seed: 5)
+    expect shown[15].ends_with("with 15 turns left before dawn.\n")
+  })
+}
+
+test "a player who's asked for a side can have the longest night" with scenarios {
+  set_time_limit(120s)
+  with_program(() => {
+    output = play("--turns 25", "mouse\nhint\n", seed: 5)
+    expect output.starts_with("{story.title}\nWill you be") and output.count(story.title) == 1
+    expect output.contains("\nThis game is --seed 5 --side mouse --turns 25\n")
+    expect output.contains("with 25 turns left") and output.contains("\nTry: e3 e4\n")
+    expect hints_to_win_after("--turns 25", ["mouse"], seed: 5) == 11
+  })
+}
+
+test "a hunter can have a short night, of which the mouse's opening is one turn" with scenarios {
+  with_program(() => {
+    output = play("--side hunter --turns 3", "pass\npass\n", seed: 40)
+    expect output.contains("--turns 3\nThe mouse, at e2, gnaws")
+    expect position_in(output).ends_with("with 2 turns left before dawn.\n")
+    expect answers_to("--side hunter --turns 3", ["moves"], seed: 40)[0] == "1. e2 f2\n"
+    expect output.count("The mouse, at") == 3 and output.contains("Dawn breaks.")
+    expect output.ends_with("has 22 strands, and the lion's strength is 22.\nYou win.\n")
+
+    shortest = play("--side hunter --turns 2", "pass\n", seed: 40)
+    expect shortest.count("The mouse, at") == 2 and shortest.ends_with("You win.\n")
+  })
+}
+
+test "a hunter who loses on the last turn of a short night can retry it" with scenarios {
+  with_program(() => {
+    played = ["pass", "pass", "pass", "retry", "c3-d3 e4-e5"]
+    shown = answers_to("--side hunter --turns 4", played, seed: 40)
+    expect shown[2].contains("he bursts free!")
+    expect shown[2].ends_with(lost_on("3, pass", "c3-d3 e4-e5"))
+    expect shown[3] == "Taken back: pass\n{position_in(shown[1])}"
+    expect shown[3].ends_with("The mouse is at f3, with 1 turn left before dawn.\n")
+    expect shown[4].ends_with("You win.\n")
+  })
+}
+
+// Returns what's written to standard error.
+fn refusal_of(arguments: Str) -> Text {
+  finished = run_command(arguments)
+  expect finished.exit_code == 2 and finished.stdout == ""
+  finished.stderr
+}
+
+test "a --turns that isn't from 2 to 25, or comes with a level, is refused" with scenarios {
+  with_program(() => {
+    for value in ["0", "1", "26", "-3", "twelve", "12.5", "99999999999999999999", ""] {
+      expect refusal_of("--seed 5 --side mouse --turns {value}")
+        == "mouse-net: --turns has to be a whole number from 2 to 25 (see --help)\n"
+    }
+
+    for both in ["--turns 12 --level easy", "--level normal --turns 12"] {
+      expect refusal_of("--seed 5 --side mouse {both}")
+        == "mouse-net: --turns takes the place of --level, so give only one of them (see --help)\n"
+    }
+  })
+}
+
+fn told_range(range: Str) -> Text {
+  "mouse-net: --turns has to be from {range}, or even the hints would lose (see --help)\n"
+}
+
+test "a night that the hints would lose is refused, with the range that they'd win" with scenarios {
+  set_time_limit(120s)
+  with_program(() => {
+    expect refusal_of("--seed 5 --side mouse --turns 10")
+      == told_range("11 to 25 for the mouse on this net")
+    expect refusal_of("--seed 5 --side hunter --turns 11")
+      == told_range("2 to 10 for the hunter on this net")
+    expect hints_to_win_after("--side mouse --turns 11", [], seed: 5) == 11
+    expect hints_to_win_after("--side hunter --turns 10", [], seed: 5) == 9
+
+    asked = run_command("--seed 5 --turns 25", input: "hunter\npass\n")
+    expect asked.exit_code == 2 and asked.stdout.ends_with("the mouse or the hunter?\n")
+    expect asked.stderr == told_range("2 to 10 for the hunter on this net")
+  })
+}
+
+test "--help explains --turns" with scenarios {
+  with_program(() => {
+    help = run_command("--help").stdout
+    expect help.contains("--turns N") and help.contains("in place of a level: 2 to 25")
+    expect help.contains("normal by default")
+  })
+}

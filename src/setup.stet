@@ -23,7 +23,7 @@ pub type Turns = Int where shortest_night <= it <= longest_night
 pub type Night = level(Level) | turns(Turns)
 
 // The hints would lose the night that was asked for. These are the ones that they'd win.
-pub data Unwinnable { shortest: Turns, longest: Turns }
+pub data Unwinnable { player: Side, shortest: Turns, longest: Turns }
 
 // How many turns the player may do worse than the computer did in the rehearsal, and still win.
 pub table Level | mouse_grace: Int | hunter_grace: Int {
@@ -60,7 +60,7 @@ fn check_winnable(turns: Turns, player: Side, freed_on: Int) {
     :hunter => (shortest_night, freed_on - 1)
   }
 
-  if turns < shortest or turns > longest { fail Unwinnable { shortest, longest } }
+  if turns < shortest or turns > longest { fail Unwinnable { player, shortest, longest } }
 }
 
 pub proof fn only_the_seed_decides_the_net(seed: u64, player: Side, night: Night) {

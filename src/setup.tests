@@ -31,10 +31,18 @@ test "a night that's chosen is given just when the hints win it, and on the same
   game = Game.new(new_game(5, :mouse, :level(:hard)).board, turns)
   if outcome_of_computer_play(game) == :escaped {
     expect new_game(5, :mouse, :turns(turns)) == game
-    expect new_game(5, :hunter, :turns(turns)) fails Unwinnable { shortest: 2, longest: 10 }
+    expect new_game(5, :hunter, :turns(turns)) fails Unwinnable {
+      player: :hunter,
+      shortest: 2,
+      longest: 10,
+    }
   } else {
     expect new_game(5, :hunter, :turns(turns)) == game
-    expect new_game(5, :mouse, :turns(turns)) fails Unwinnable { shortest: 11, longest: 25 }
+    expect new_game(5, :mouse, :turns(turns)) fails Unwinnable {
+      player: :mouse,
+      shortest: 11,
+      longest: 25,
+    }
   }
 }
 

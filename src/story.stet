@@ -6,10 +6,28 @@ import ./grid { Cord, cord_count, cord_name, knot_name }
 import ./net { max_strands }
 import ./picture
 import ./seam { Seam }
+import ./setup { Night, Unwinnable, longest_night, shortest_night }
 
 pub const title = "THE MOUSE AND THE NET"
 pub const still_winnable = "The hints can still win from here."
 pub const prompt_after_loss = "Type retry, undo, moves or quit:"
+
+pub const unusable_turns =
+  "--turns has to be a whole number from {shortest_night} to {longest_night}"
+
+pub fn unwinnable(refusal: Unwinnable) -> Text {
+  "--turns has to be from {refusal.shortest} to {refusal.longest}"
+    + " for the {refusal.player.name} on this net, or even the hints would lose"
+}
+
+pub fn name_of_game(seed: u64, player: Side, night: Night) -> Text {
+  length = match night {
+    :level(level) => "--level {level.name}"
+    :turns(turns) => "--turns {turns}"
+  }
+
+  "This game is --seed {seed} --side {player.name} {length}"
+}
 
 pub fn help(player: Side) -> Text {
   """
