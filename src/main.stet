@@ -4,7 +4,7 @@ import io
 import system
 import ./board { Move }
 import ./command { Count }
-import ./game { Side, may_make }
+import ./game { Game, Side, may_make }
 import ./history { History }
 import ./opponent
 import ./setup { Level, Night, Turns, Unwinnable }
@@ -69,9 +69,9 @@ fn run(options: Options) {
   var input = io.stdin()
   if options.side is none { Console.print(story.title) }
   player = options.side else ask_side(edit input) else return
-  seed = options.seed else u64(Random.below(picked_seeds))
   night = options.night()
-  var history = History.new(setup.new_game(seed, player, night), player)
+  (seed, game) = set_up(options.seed, player, night)
+  var history = History.new(game, player)
 
   // The title waits if it can, so that a night that's refused prints no more than any wrong option.
   if options.side is not none { Console.print(story.title) }
@@ -94,6 +94,17 @@ fn run(options: Options) {
   }
 
   Console.print("You slip away into the night.")
+}
+
+// Returns the game with its seed. If none was given, it picks seeds until one suits the night.
+fn set_up(given_seed: u64?, player: Side, night: Night) -> (u64, Game) {
+  if given_seed is some(seed) { return (seed, setup.new_game(seed, player, night)) }
+  setup.check_any_net_suits(player, night)
+  loop {
+    seed = u64(Random.below(picked_seeds))
+    game = setup.new_game(seed, player, night) catch Unwinnable(_) { continue }
+    return (seed, game)
+  }
 }
 
 // Returns none if the player quits.

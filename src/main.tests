@@ -574,15 +574,38 @@ test "a night that the hints would lose is refused, with the range that they'd w
   set_time_limit(120s)
   with_program(() => {
     expect refusal_of("--seed 5 --side mouse --turns 10")
-      == told_range("11 to 25 for the mouse on this net")
+      == told_range("11 to 25 for the mouse on seed 5")
     expect refusal_of("--seed 5 --side hunter --turns 11")
-      == told_range("2 to 10 for the hunter on this net")
+      == told_range("2 to 10 for the hunter on seed 5")
     expect hints_to_win_after("--side mouse --turns 11", [], seed: 5) == 11
     expect hints_to_win_after("--side hunter --turns 10", [], seed: 5) == 9
 
     asked = run_command("--seed 5 --turns 25", input: "hunter\npass\n")
     expect asked.exit_code == 2 and asked.stdout.ends_with("the mouse or the hunter?\n")
-    expect asked.stderr == told_range("2 to 10 for the hunter on this net")
+    expect asked.stderr == told_range("2 to 10 for the hunter on seed 5")
+  })
+}
+
+// Only the quickest nets suit the mouse's 10 turns, and only the slowest the hunter's 13.
+test "with no seed, a net is picked that suits the night, and its line starts it again"
+    with scenarios {
+  set_time_limit(120s)
+  (side, turns, left) =
+    each(("mouse", 20, 20), ("mouse", 10, 10), ("hunter", 13, 12), ("hunter", 2, 1))
+  with_program(() => {
+    picked = run_command("--side {side} --turns {turns}")
+    expect picked.exit_code == 0
+      and picked.stdout.contains("with {left.with_noun("turn", "turns")} left")
+    named = (picked.stdout.cut_text("This game is ").1 else panic("no game is named")).cut('\n').0
+    expect named.ends_with(" --side {side} --turns {turns}")
+    expect run_command(named) == picked
+  })
+}
+
+test "with no seed, a night is refused if no net would suit it" with scenarios {
+  with_program(() => {
+    expect refusal_of("--side mouse --turns 9") == told_range("10 to 25 for the mouse")
+    expect refusal_of("--side hunter --turns 14") == told_range("2 to 13 for the hunter")
   })
 }
 

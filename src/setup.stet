@@ -22,8 +22,9 @@ pub type Turns = Int where shortest_night <= it <= longest_night
 // How the player chose the length of the night.
 pub type Night = level(Level) | turns(Turns)
 
-// The hints would lose the night that was asked for. These are the ones that they'd win.
-pub data Unwinnable { player: Side, shortest: Turns, longest: Turns }
+// The hints would lose the night that was asked for. These are the ones that they'd win, on the
+// seed's net, or on some net if there's no seed.
+pub data Unwinnable { seed: u64?, player: Side, shortest: Turns, longest: Turns }
 
 // How many turns the player may do worse than the computer did in the rehearsal, and still win.
 pub table Level | mouse_grace: Int | hunter_grace: Int {
@@ -47,20 +48,27 @@ pub fn new_game(seed: u64, player: Side, night: Night) -> Game {
     :level(level) if player == :mouse => Game.new(board, freed_on + level.mouse_grace)
     :level(level) => Game.new(board, freed_on - 1 - level.hunter_grace)
     :turns(turns) => {
-      check_winnable(turns, player, freed_on)
+      check_winnable(turns, player, freed_on, seed)
       Game.new(board, turns)
     }
   }
 }
 
+// Fails if `new_game` would refuse the night for every seed.
+pub fn check_any_net_suits(player: Side, night: Night) {
+  :turns(turns) = night else return
+  kindest = if player == :mouse { shortest_rehearsal } else { longest_rehearsal }
+  check_winnable(turns, player, kindest, none)
+}
+
 // `freed_on` is the turn on which the lion got free in the net's rehearsal.
-fn check_winnable(turns: Turns, player: Side, freed_on: Int) {
+fn check_winnable(turns: Turns, player: Side, freed_on: Int, seed: u64?) {
   (shortest, longest) = match player {
     :mouse => (freed_on, longest_night)
     :hunter => (shortest_night, freed_on - 1)
   }
 
-  if turns < shortest or turns > longest { fail Unwinnable { player, shortest, longest } }
+  if turns < shortest or turns > longest { fail Unwinnable { seed, player, shortest, longest } }
 }
 
 pub proof fn only_the_seed_decides_the_net(seed: u64, player: Side, night: Night) {

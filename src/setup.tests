@@ -32,6 +32,7 @@ test "a night that's chosen is given just when the hints win it, and on the same
   if outcome_of_computer_play(game) == :escaped {
     expect new_game(5, :mouse, :turns(turns)) == game
     expect new_game(5, :hunter, :turns(turns)) fails Unwinnable {
+      seed: 5,
       player: :hunter,
       shortest: 2,
       longest: 10,
@@ -39,6 +40,7 @@ test "a night that's chosen is given just when the hints win it, and on the same
   } else {
     expect new_game(5, :hunter, :turns(turns)) == game
     expect new_game(5, :mouse, :turns(turns)) fails Unwinnable {
+      seed: 5,
       player: :mouse,
       shortest: 11,
       longest: 25,

@@ -16,8 +16,9 @@ pub const unusable_turns =
   "--turns has to be a whole number from {shortest_night} to {longest_night}"
 
 pub fn unwinnable(refusal: Unwinnable) -> Text {
+  on_net = if refusal.seed is some(seed) { " on seed {seed}" } else { "" }
   "--turns has to be from {refusal.shortest} to {refusal.longest}"
-    + " for the {refusal.player.name} on this net, or even the hints would lose"
+    + " for the {refusal.player.name}{on_net}, or even the hints would lose"
 }
 
 pub fn name_of_game(seed: u64, player: Side, night: Night) -> Text {
