@@ -18,9 +18,7 @@ data Options {
   side: Side?,    // who you play; you're asked if this is left out
   seed: u64?,     // the same seed gives the same net
   level: Level?,  // how much the length of the night favors you; normal by default
-
-  // the mouse's turns before dawn, in place of a level: 2 to 25, if the hints can win
-  turns: Turns?,
+  turns: Turns?,  // the mouse's turns before dawn, in place of a level, if the hints can win that
 }
   where level is none or turns is none,
     "--turns takes the place of --level, so give only one of them"

@@ -612,7 +612,8 @@ test "with no seed, a night is refused if no net would suit it" with scenarios {
 test "--help explains --turns" with scenarios {
   with_program(() => {
     help = run_command("--help").stdout
-    expect help.contains("--turns N") and help.contains("in place of a level: 2 to 25")
+    turns = help.lines().first_where(line => line.contains("--turns N")) else panic("not listed")
+    expect turns.contains("in place of a level") and turns.count("2 to 25") == 1
     expect help.contains("normal by default")
   })
 }
