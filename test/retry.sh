@@ -1,5 +1,5 @@
 #!/bin/sh
-# Loses the longest game that there is with the built program, $PROGRAM, and then retries it.
+# Loses the longest games that there are with the built program, $PROGRAM, and then retries them.
 set -eu
 
 yes pass | head -n 19 > passes
@@ -13,6 +13,13 @@ done
 [ "$(cat last)" = 'You lose.' ] || { echo "the ending waited for: $(cat last)"; exit 1; }
 
 { cat passes; echo retry; } | lose > out
+[ "$(grep -c '^Taken back: pass$' out)" = 16 ]
+
+# The longest night of all lasts for exactly its turns, and has a turning point too.
+{ yes pass | head -n 26; echo retry; } | "$PROGRAM" --seed 7 --side mouse --turns 25 > out
+[ "$(grep -c '^The mouse waits\.$' out)" = 25 ]
+grep -q '^Dawn breaks\.' out
+grep -q '^The game turned on your move 10, pass\.$' out
 [ "$(grep -c '^Taken back: pass$' out)" = 16 ]
 
 # A number of any length is only too large.

@@ -30,9 +30,11 @@ for seed in $(seq 0 19) 18446744073709551615; do
 done
 
 # A seed that the program picks can be played again.
-"$PROGRAM" --side hunter < /dev/null > first
-"$PROGRAM" $(sed -n 's/^This game is //p' first) < /dev/null > second
-diff first second
+for options in '--side hunter' '--side hunter --turns 13' '--side mouse --turns 10'; do
+  "$PROGRAM" $options < /dev/null > first
+  "$PROGRAM" $(sed -n 's/^This game is //p' first) < /dev/null > second
+  diff first second
+done
 
 # A huge line, or one that isn't text, is only a mistake.
 { head -c 10000000 /dev/zero | tr '\0' x; printf '\n\377\376\n'; } | "$PROGRAM" --side mouse > out
