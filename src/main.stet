@@ -64,6 +64,15 @@ fn run(options: Options) {
     }
   }
 
+  // The game that's played is the one that was set up, and the line that names it says how.
+  claim before History.new(game, player) {
+    last setup.new_game(_, player, _) returned made and made == game
+  }
+
+  claim before story.name_of_game(seed, player, night) {
+    last setup.new_game(seed, player, night) returned _
+  }
+
   var input = io.stdin()
   if options.side is none { Console.print(story.title) }
   player = options.side else ask_side(edit input) else return

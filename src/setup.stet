@@ -43,6 +43,19 @@ pub fn new_game(seed: u64, player: Side, night: Night) -> Game {
   // A level is never refused.
   claim if night is :level(_) { succeeds }
 
+  // A number of turns is given exactly as it was asked for, unless the hints would lose.
+  claim if night is :turns(turns) {
+    succeeds == hints_win_night(seed, player, turns)
+      and if succeeds { result.mouse_turns_left == turns }
+  }
+
+  // A refusal offers every night that the hints would win, and no other.
+  claim if fails Unwinnable(offer) {
+    every turns: Turns {
+      (offer.shortest <= turns <= offer.longest) == hints_win_night(seed, player, turns)
+    }
+  }
+
   (board, freed_on) = find_close_board(seed)
   match night {
     :level(level) if player == :mouse => Game.new(board, freed_on + level.mouse_grace)
@@ -54,8 +67,18 @@ pub fn new_game(seed: u64, player: Side, night: Night) -> Game {
   }
 }
 
-// Fails if `new_game` would refuse the night for every seed.
+spec fn hints_win_night(seed: u64, player: Side, turns: Turns) -> Bool {
+  hints_win(Game.new(find_close_board(seed).0, turns), player)
+}
+
 pub fn check_any_net_suits(player: Side, night: Night) {
+  // It only refuses a night that the hints would lose on every seed.
+  claim if fails {
+    night is :turns(turns) and every seed: u64 {
+      if find_close_board(seed) returns _ { not hints_win_night(seed, player, turns) }
+    }
+  }
+
   :turns(turns) = night else return
   kindest = if player == :mouse { shortest_rehearsal } else { longest_rehearsal }
   check_winnable(turns, player, kindest, none)
@@ -79,6 +102,11 @@ pub proof fn only_the_seed_decides_the_net(seed: u64, player: Side, night: Night
 
 // Returns the board, and the turn on which the lion got free in its rehearsal.
 fn find_close_board(seed: u64) -> (Board, Int) {
+  claim shortest_rehearsal <= result.1 <= longest_rehearsal
+  claim every night: Size {
+    forecast(result.0, :mouse, night) == if night >= result.1 { :escaped } else { :held }
+  }
+
   var rng = random.new(seed)
   loop {
     board = weave.new_board(edit rng)
