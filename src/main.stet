@@ -105,6 +105,9 @@ fn run(options: Options) {
 
 // Returns the game with its seed. If none was given, it picks seeds until one suits the night.
 fn set_up(given_seed: u64?, player: Side, night: Night) -> (u64, Game) {
+  // One unlucky pick is never a reason to refuse a night.
+  claim if fails and given_seed is none { setup.check_any_net_suits(player, night) fails }
+
   if given_seed is some(seed) { return (seed, setup.new_game(seed, player, night)) }
   setup.check_any_net_suits(player, night)
   loop {
