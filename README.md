@@ -61,37 +61,43 @@ A win ends the program. After a loss, you're told the *turning point*, which is 
 `retry` takes back that move and all of the later ones. It works in play too, unless the hints can still win from where you are. Finding the turning point can take a few seconds. `undo`, `retry` and `moves` use up no turn, and a hunter can't take back the mouse's opening move.
 
 ## What's proved
-These hold for every net, wherever the mouse is.
-- The lion escapes exactly when some cut between him and the stakes has fewer strands than his strength. Otherwise the hunter wins exactly when the mouse has no turns left. Nobody moves after either. Each move of the mouse uses up exactly one of its turns, and the hunter's use none.
+The rules, on any net and wherever the mouse is:
+- The lion escapes exactly when some seam has fewer strands than his strength. Otherwise the hunter wins exactly when the mouse has no turns left. Nobody moves after either. Each move of the mouse uses up exactly one of its turns, and the hunter's use none.
 - The seam that's found parts the lion from every stake, has the number of strands that's given for it, and no seam has fewer. Of equally weak seams, it's the closest to the lion.
 - One cord joins each pair of neighboring knots, and none joins any other pair.
 - A move is refused exactly when the rules above forbid it. That includes how far the mouse can run, and that it can't cross a hole.
 - A bite takes one strand from the cord that's named, and leaves the mouse at the knot that's named. A run only moves the mouse, and a pass changes nothing on the board. A mend moves one strand from the first cord to the second, so the total stays the same. No move changes any other cord.
+
+The computer's play, on any net:
 - If any legal bite would free the lion, the computer mouse takes such a bite and wins at once.
 - The computer only makes legal moves, and its hunter never frees the lion himself. Its mouse never cuts itself off from the lion or from every stake, except by a bite that wins.
 - A hunter's move *holds* if it's legal, the lion is still held after it, and no bite then frees him. If any move holds, the computer hunter makes one that does, and nothing that the mouse does on its next turn frees the lion.
-- He makes the move that his search chose, unless it doesn't hold and another does. Then no move that holds leaves more strands in the weakest seam than the one that he makes.
-- At the terminal, your opponent's move and your hint are always the computer's choice, and the game is set up with the seed, the side and the level or turns that the options give. The line that names the game is made from the ones that it was set up with.
+- The computer hunter picks a move by looking ahead, and only changes it if it doesn't hold and another does. Of the moves that hold, he then takes one that leaves the most strands in the weakest seam.
+
+Each turn at the terminal, and going back:
+- Your opponent's move and your hint are always the computer's choice.
 - Whatever you type in a turn, the game changes by the legal move that your line was read as, goes back as an `undo` or a `retry` asks, or doesn't change at all. After a loss, it can only go back. A refused move changes nothing.
 - If you play on from one of your turns and then take those moves back, the game and its list of moves are exactly as they were. That includes the holes and the turns left.
 - When `retry` goes back, following every hint from there wins, and it wouldn't from where you were or from any of your turns in between.
-- Every lost game has a turning point. The move that's named is the latest that you made while the hints would still have won, and the hint that's named is the one that you'd have had.
+- Every lost game has a turning point. The move number that's given is that of your latest move from a position where the hints would still have won, and the hint that's given is the one that you'd have had there.
 - Finding the seam, choosing the computer's move and finding the turning point always finish, and don't crash unless the stack or memory runs out.
 
-These hold for every seed and side, and every level or number of turns, provided that setting up finishes.
+Setting up, for every seed, side, level and number of turns, provided that it finishes:
+- The game has the seed, the side and the level or turns that the options give, and the line that names it is made from those it was set up with.
 - No game is over before its first move, and the side, the level and the turns don't change the net.
 - A game with `--turns N` starts with exactly N turns for the mouse.
-- A seed's net refuses a night of 2 to 25 turns exactly when the hints would lose it, and the range that it offers has just the nights that they'd win. It never refuses a level. With no seed, a night is only refused if the hints would lose it on every seed.
+- With a seed, a night of 2 to 25 turns is refused exactly when the hints would lose it, and the range that you're offered has just the nights that they'd win. With no seed, such a night is only refused if the hints would lose it on every seed. A level is never refused.
 - A player who always makes the move that the computer would choose, which is what `hint` gives, wins. That game ends, and doesn't crash unless the stack or memory runs out. This is proved for a loop that plays those moves in the real game, with no terminal.
 
 ## What's only tested
-- That setting up finishes. It weaves nets until one makes a close game. Each rehearsal is proved to end, but nothing proves that one will be close. With `--turns` and no seed, it also picks seeds until one suits the night.
+- That setting up finishes. It weaves nets, and has the computer play itself on each, until one makes a close game. Each of those games is proved to end, but nothing proves that one will be close. With `--turns` and no seed, it also picks seeds until one suits the night.
 - Reading commands and the answer about your side, that a legal move, an `undo` or a `retry` that's typed gets carried out, and which reason is given for a refusal.
-- What `moves` lists. It's compared with a replay of the moves that are left, through a random mix of moves, undos and retries.
+- The loop that joins the turns into a game. What each turn does is proved, but not that the game is left alone between turns.
+- That the moves on record are the ones that were made. `moves`, `Taken back` and the turning point all name moves from that record. It's compared with a replay of the moves that are left, through a random mix of moves, undos and retries.
 - That a win ends the program, and that the ending of a loss is written before the turning point is looked for.
 - Following hints at the terminal. Every move is tested to read back as a hint spells it, and the built program is played by its hints on 21 seeds, on both sides of the hard level.
 - All that's printed: the net, the seam's cords, the ending's words, the lines about going back and who is told they've won. The listed seam is compared with a slow model that uses no flows, and the drawn one is read back from the picture. Whole games of random moves are compared line by line with the same games played with no terminal.
 - Which of several equally good moves that hold the hunter takes. It's compared with a slow model that ranks every move.
 - That 18 seeds keep their nets and their dawns, that a net starts with four stakes and three strands to spare, and how far each level moves the dawn.
 - That looking ahead helps the computer, and that a hunter who only passes loses, on a few seeds. The computer's estimate of a net is compared with a list of every cut, on nets that have few.
-- Reading the options, the words of a refusal, that the line that names a game starts it again, and the exit codes 0, 1 and 2.
+- Reading the options, the words of a refusal, the range that's offered with no seed, that the line that names a game starts it again, and the exit codes 0, 1 and 2.
