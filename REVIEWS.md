@@ -20,3 +20,21 @@ Each of these is as NOTES.md describes it, so none is counted as a bug.
 Two slips were made in a scratch copy, and `stet prove` passed with each. Neither is in the program, and README.md now lists both jobs as only tested.
 - Recording each of the player's moves as a pass, so that the turning point names a move that wasn't made.
 - Taking back one more move in the main loop, after an `undo` or a `retry` in play.
+
+## 2027-01-08, of 5556881
+No bug was found. This review looked where the one above didn't.
+
+### What was tried
+- Earlier versions. 240 games on both sides and every level, with hints, random moves, `undo` and `retry`, printed exactly the same as a build from before `--turns` (0045a20). The moves that were left in each gave the same ending in a build from before `undo` (643415d). 40 of them were also run in a `--dev` build, and printed the same.
+- The computer mouse and its hints, in 23,316 positions from 2,000 games, against a separate full search of two turns. While the cords that it could get to were enough to free the lion, it never passed or cut itself off from them. It did miss some wins in two (see 1 below). No hint took over 0.2 s.
+- Seeds 2000 to 2999. Their nets all differ, and a hunter who only passes loses by turn 5, which is before dawn at any level. Seeds that differ only in a high bit give different nets. 20 games started at once picked 20 seeds, and each one's `This game is` line started it again.
+- A real terminal: Ctrl-D at the side and move questions and in mid-line, Ctrl-C, a hang-up, stopping and resuming, an arrow key and non-blocking input. In a pipe, an interrupt during the search for the turning point.
+- 26 odd or nearly right commands, such as `run e3 e4`, `e3e4`, `undo, 1` and `retry 2`. None that was refused made a move or took one back. Lines of 100 MB, with up to 50 million words, were refused within 2 s, using at most 1.1 GB. A move and `undo`, 3,000 times over, always printed the same, and memory didn't grow.
+
+### For the owner to decide
+None of these breaks a rule in SPEC.md or NOTES.md.
+1. **A hint, or the computer mouse, can miss a sure win in two bites.** It did in 20 of the 1,534 positions that had one, counted without regard to dawn. With `--seed 43 --side mouse --level hard`, type `e2 f2`, `f1 e1`, `e2 e1`, `e3 f3` three times, `e3 e4` twice and `e4 e3`. Two turns are left, and after `c4 c3` no move of the hunter's holds. But the hint is `d4 e4`, which loses, and the loss is blamed on move 2. A `retry` there takes back eight moves of a game that was as good as won. Only a win in one bite is promised.
+2. **A stake can start out loose from the net.** On `--seed 2619`, holes part the stake at g1 from the lion, so three stakes hold him where README.md speaks of four. It was the only one of those 1,000 seeds, and does no harm to the game.
+3. **The example in the hunter's prompt is often illegal.** `a2-a3 c2-c3` can't be his first move on 687 of those seeds, or on seed 5. He's told why, and it costs no turn.
+
+Item 4 of the review above is already settled: the ticket in 403b3ae says that a hunter may free the lion with no warning. Its item 2 follows the definition of *winnable* in the ticket in 9329c16.
