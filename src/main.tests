@@ -397,6 +397,40 @@ test "retry finds the latest winnable position, in a game that was lost and rega
   })
 }
 
+test "a hint gives a sure bite that the search misses, and retry leaves that game alone"
+    with scenarios {
+  with_program(() => {
+    typed = "e2 f2\nf1 e1\ne2 e1\n" + "e3 f3\n".repeat(3) + "e3 e4\n".repeat(2) + "e4 e3\n"
+    played = typed.lines() + ["hint", "retry", "c4 c3", "hint", "b3 c3"]
+    shown = answers_to("--side mouse --level hard", played, seed: 43)
+    expect shown[8].ends_with("with 2 turns left before dawn.\n")
+    expect shown[9] == "Try: c4 c3\n" and shown[10] == "The hints can still win from here.\n"
+    expect shown[12] == "Try: b3 c3\n"
+    expect shown[13].contains("he bursts free!") and shown[13].ends_with("\nYou win.\n")
+  })
+}
+
+test "the computer mouse bites from the end of a cord that leaves no mend to hold" with scenarios {
+  with_program(() => {
+    played = ["pass", "pass", "c3-d3 f3-g3", "hint", "c3-d3 a3-b3"]
+    shown = answers_to("--side hunter --level easy", played, seed: 76)
+    expect shown[2].contains("\nThe mouse, at f5, gnaws right through e5-f5.\n")
+    expect shown[3] == "Try: c3-d3 a3-b3\n"
+    expect shown[4].count("The mouse, at") == 1 and shown[4].contains("he bursts free!")
+    expect shown[4].contains("You lose.\nThe game turned on your move 2, pass.\n")
+  })
+}
+
+test "of several sure bites, the computer mouse takes the first in alphabetical order"
+    with scenarios {
+  with_program(() => {
+    typed = "a5-b5 e4-f4\n".repeat(2)
+      + "pass\nc3-d3 b2-c2\npass\nc3-d3 c4-c5\nd3-e3 b1-c1\nd3-e3 b3-b4\nd3-e3 b2-c2\n"
+    shown = answers_to("--side hunter --level hard", typed.lines(), seed: 92)
+    expect shown[8].contains("\nThe mouse, at a1, gnaws a1-b1 down to 1.\n")
+  })
+}
+
 fn lost_on(move: Str, hint: Str) -> Text {
   "You lose.\nThe game turned on your move {move}.\n"
     + "Following the hints from there, starting with {hint}, would have won.\n"
