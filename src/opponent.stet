@@ -71,6 +71,13 @@ pub fn choose_move(board: Board, side: Side) -> Move {
     }
   }
 
+  // Failing that, if any bite is sure, it takes one that is.
+  claim every at: Knot, cord: Cord {
+    if side == :mouse and is_sure(board, :gnaw(at, cord)) {
+      is_freeing(board, result) or is_sure(board, result)
+    }
+  }
+
   // The mouse never throws the game away by stranding itself where no bite matters.
   claim if side == :mouse and board.after(result).is_marooned() {
     board.is_marooned() or is_freeing(board, result)
@@ -135,6 +142,14 @@ pub spec fn holds(board: Board, move: Move) -> Bool {
     and board.is_legal(move)
     and not board.after(move).is_lion_free()
     and every at: Knot, cord: Cord { not is_freeing(board.after(move), :gnaw(at, cord)) }
+}
+
+// The move is a legal bite that doesn't free the lion, but no move of the hunter's then holds.
+pub spec fn is_sure(board: Board, move: Move) -> Bool {
+  move is :gnaw(_, _)
+    and board.is_legal(move)
+    and not board.after(move).is_lion_free()
+    and every reply: Move { not holds(board.after(move), reply) }
 }
 
 // `holds` only speaks of bites, but a run or a pass leaves the net as it was.

@@ -4,7 +4,7 @@
 // rehearses each net against itself, and how long that took sets the dawn, or limits the player's
 // choice of one.
 import random
-import ./board { Board }
+import ./board { Board, Move }
 import ./game { Game, Outcome, Side }
 import ./opponent
 import ./weave
@@ -176,6 +176,12 @@ pub fn following_hints_wins(seed: u64, player: Side, night: Night) -> Bool {
 // Following every hint from here would win, with the turns that are left.
 pub spec fn hints_win(game: Game, player: Side) -> Bool {
   forecast(game.board, game.turn, game.mouse_turns_left) == goal(player)
+}
+
+// The hints never lose a game that the mouse can win in two bites, and so `retry` leaves it alone.
+pub proof fn hints_keep_a_sure_win(board: Board, bite: Move, turns: Int) {
+  require opponent.is_sure(board, bite), turns >= 2
+  claim forecast(board, :mouse, turns) != :held
 }
 
 // This plays out the rest of the game, so it takes as long as that many turns do.
