@@ -20,12 +20,14 @@
 14. In a game with `--turns N`, dawn comes after exactly N turns of the mouse, unless the lion is free by then.
 15. A seed gives the same net with or without `--turns`.
 16. The options in the line that names a game start that same game again.
+17. If no bite frees the lion and some bite is sure, the computer mouse takes a sure bite, and a mouse's hint gives one. A legal bite is *sure* if it doesn't free the lion, but no move of the hunter's then holds.
 
 ## Other rules
 - A player may borrow a strand that frees the lion, with no warning, and loses by it. The net is judged once the strand is tied in its new place, and not while it's in his hand.
 - A seed gives the same net for either side and at every level. The level only moves the dawn, and the computer always plays the same way.
 - A seed keeps its net and its dawn from version to version, except where a change to the computer's play changes its rehearsals.
 - The computer hunter makes the move that his search chooses, unless it doesn't hold and another does. Then he takes the one that holds and leaves the most strands in the weakest seam. Of equals, a pass comes first, and then the mend that's first in alphabetical order, as a hint spells it.
+- The computer mouse makes the move that its search chooses, or the best-rated one that doesn't maroon it if that would. But if that move neither frees the lion nor is sure, and another bite is sure, it takes the sure bite that's first in alphabetical order, as a hint spells it. It does so however near the dawn is, and it may miss a win that takes longer.
 - Without `--turns`, dawn is set by a rehearsal in which the computer plays itself, and only nets where the lion gets free on turn 10 to 14 are used. If that's turn T, a mouse player gets T turns on hard, T + 2 on normal and T + 5 on easy. A hunter player has to last T - 1, T - 2 or T - 4.
 - `--turns N` takes a whole number from 2 to 25, and can't be given with `--level`. A mouse needs N to be at least T, and a hunter needs it to be below T. Any other N is refused as a wrong option, and the line gives the range for that side and seed. If I'm asked for my side, that refusal comes after my answer.
 - With `--turns` and no seed, the program picks a net on which the hints win that night. It refuses only a night that no net would suit, which is under 10 turns for a mouse or over 13 for a hunter.

@@ -63,12 +63,12 @@ test "a hunter's hint stops the mouse's last bite" with scenarios {
 
 test "a hunter's hint stops a freeing bite before the last turn too" with scenarios {
   with_program(() => {
-    typed = "pass\npass\nc3-d3 f3-g3\nhint\na1-a2 e2-f2\n"
-    (before, after) = play("--side hunter --level easy", typed, seed: 76).cut_text("Try: ")
+    typed = "pass\npass\nc3-d3 b2-c2\nc3-d3 b2-c2\nc3-d3 e3-f3\nd3-e3 b1-c1\nhint\na1-a2 c2-c3\n"
+    (before, after) = play("--side hunter --level easy", typed, seed: 82).cut_text("Try: ")
     expect before.ends_with("with 2 turns left before dawn.\n{story.prompt(:hunter)}\n")
     expect after is some(rest)
-      and rest.starts_with("a1-a2 e2-f2\n")
-      and rest.contains("gnaws e3-f3 down to 3.")
+      and rest.starts_with("a1-a2 c2-c3\n")
+      and rest.contains("gnaws c2-c3 down to 3.")
       and rest.contains("with 1 turn left before dawn.")
   })
 }
@@ -99,7 +99,7 @@ test "the computer hunter keeps to his plan until only another mend would hold" 
       "a1-a2 c1-d1",
     ]
     expect hunter_replies(output) == mends.map(mend => told_mend(mend))
-    expect output.contains("The mouse is at d3, with 13 turns left")
+    expect output.contains("The mouse is at d3, with 12 turns left")
   })
 }
 
@@ -378,7 +378,7 @@ test "retry rescues a stranded mouse, and leaves a winnable game alone" with sce
     expect shown[6] == "Taken back: d5 d4\n{position_in(shown[3])}"
     expect shown[6].ends_with("The mouse is at d3, with 9 turns left before dawn.\n")
     expect shown[7] == "Try: e3 e4\n"
-    expect hints_to_win_after("--side mouse", played, seed: 5) == 8
+    expect hints_to_win_after("--side mouse", played, seed: 5) == 7
   })
 }
 

@@ -38,3 +38,9 @@ pub spec fn strands_broken(net: Net, cut: Cut, cord: Int) -> Int {
   ends = grid.ends(cord)
   if cut[ends.first] != cut[ends.second] { net.strands[cord] } else { 0 }
 }
+
+pub proof fn no_cord_costs_more_than_its_cut(net: Net, cut: Cut, broken: Cord) {
+  claim strands_broken(net, cut, broken) <= cut_cost(net, cut)
+
+  sum_without(range_list(0, cord_count), broken, cord => strands_broken(net, cut, cord))
+}

@@ -5,7 +5,7 @@
 import ./board { Board, Move }
 import ./estimate
 import ./game { Game, Side, may_make }
-import ./grid { Cord, Knot, cord_count }
+import ./grid { Cord, Knot, cord_count, knot_count }
 import ./net { Cut, Net, cut_cost, frees_lion, max_strands }
 import ./seam
 
@@ -78,6 +78,13 @@ pub fn choose_move(board: Board, side: Side) -> Move {
     }
   }
 
+  // It only leaves its usual move if that's neither, and then for the first sure bite.
+  claim if side == :mouse and result != avoid_marooning(board, plan(board, side)) {
+    not is_freeing(board, avoid_marooning(board, plan(board, side)))
+      and not is_sure(board, avoid_marooning(board, plan(board, side)))
+      and is_first_sure(board, result)
+  }
+
   // The mouse never throws the game away by stranding itself where no bite matters.
   claim if side == :mouse and board.after(result).is_marooned() {
     board.is_marooned() or is_freeing(board, result)
@@ -100,15 +107,26 @@ pub fn choose_move(board: Board, side: Side) -> Move {
     return best_holding_move(board) else planned
   }
 
-  // The search doesn't see that a marooned mouse has lost.
-  if not maroons(board, planned) { return planned }
-  mouse_choices(board).first_where(choice => not maroons(board, choice.move))?.move else :pass
+  // It weighs only a few bites too, so it can miss those that are sure.
+  usual = avoid_marooning(board, planned)
+  if is_freeing(board, usual) or is_sure_bite(board, usual) { return usual }
+  sure = first_sure_bite(board) else return usual
+  proof sure_bite_never_maroons(board, sure)
+  sure
 }
 
 fn plan(board: Board, side: Side) -> Move {
   plies = if side == :mouse { mouse_plies } else { hunter_plies }
   if side == :mouse and freeing_bite(board) is some(bite) { return bite }
   search(board, side, plies, -F64.infinity(), F64.infinity()).move
+}
+
+// The search doesn't see that a marooned mouse has lost.
+fn avoid_marooning(board: Board, planned: Move) -> Move {
+  proved require board.refusal(planned) is none
+
+  if not maroons(board, planned) { return planned }
+  mouse_choices(board).first_where(choice => not maroons(board, choice.move))?.move else :pass
 }
 
 fn maroons(board: Board, move: Move) -> Bool {
@@ -253,6 +271,71 @@ fn hunter_moves() -> List<Move> {
   }
 
   moves
+}
+
+// A hint spells a bite as two knots, and knots are numbered in alphabetical order.
+spec fn is_first_sure(board: Board, first: Move) -> Bool {
+  first is :gnaw(first_at, first_cord) and is_sure(board, first) and every at: Knot, cord: Cord {
+    if is_sure(board, :gnaw(at, cord)) {
+      first_at < at or (first_at == at and grid.far_end(first_cord, at) <= grid.far_end(cord, at))
+    }
+  }
+}
+
+// If the mouse were marooned, the hunter could hold by passing.
+proof fn sure_bite_never_maroons(board: Board, bite: Move) {
+  require is_sure(board, bite)
+  claim not board.after(bite).is_marooned()
+
+  spec next = board.after(bite)
+  if not next.is_marooned() { return }
+  prove every at: Knot, cord: Cord { not is_freeing(next, :gnaw(at, cord)) } by {
+    next.marooned_bite_is_harmless(at, cord)
+  }
+
+  prove holds(next, :pass)
+}
+
+fn first_sure_bite(board: Board) -> Move? {
+  claim if result is some(bite) {
+    is_first_sure(board, bite)
+  } else {
+    every at: Knot, cord: Cord { not is_sure(board, :gnaw(at, cord)) }
+  }
+
+  for at in 0..knot_count {
+    invariant every tried: Knot, cord: Cord {
+      tried >= at or not is_sure(board, :gnaw(tried, cord))
+    }
+
+    for toward in 0..knot_count {
+      invariant every cord: Cord {
+        grid.far_end(cord, at) >= toward or not is_sure(board, :gnaw(at, cord))
+      }
+
+      cord = grid.cord_between(at, toward) else continue
+      if is_sure_bite(board, :gnaw(at, cord)) { return :gnaw(at, cord) }
+    }
+  }
+
+  none
+}
+
+fn is_sure_bite(board: Board, move: Move) -> Bool {
+  claim result == is_sure(board, move)
+
+  if move is not :gnaw(_, _) or board.refusal(move) is not none { return false }
+  next = board.after(move)
+  not next.is_lion_free() and not can_hold(next)
+}
+
+fn can_hold(board: Board) -> Bool {
+  claim result == any move: Move { holds(board, move) }
+
+  // Trying every mend is slow, and a pass or one of the most promising mends usually holds.
+  is_holding(board, :pass)
+    or hunter_choices(board).any(choice => is_holding(board, choice.move))
+    or best_holding_move(board) is not none
 }
 
 fn freeing_bite(board: Board) -> Move? {

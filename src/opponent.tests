@@ -3,6 +3,7 @@ import ./command
 import ./game { Game }
 import ./samples { cheapest_cut_by_columns, cord, even_net, knot, ragged_net, reach_by_spreading }
 import ./seam
+import ./setup
 import ./weave
 
 fn woven(seed: u64) -> Board {
@@ -116,20 +117,18 @@ fn holding_move_by_ranking(board: Board) -> Move? {
   moves.first_where(move => holds_against_every_bite(board, move))
 }
 
-// Returns the boards that the hunter faces in a game, once he has let the mouse get a bite from
-// winning.
-fn boards_under_threat(seed: u64) -> List<Board> {
-  var game = Game.new(woven(seed), 20), boards = List<Board>()
+// Returns the boards that one side faces in a game, once the hunter has let the mouse get a bite
+// from winning.
+fn boards_under_threat(seed: u64, side: Side) -> List<Board> {
+  var game = Game.new(woven(seed), 20), boards = List<Board>(), is_roused = false
   while game.outcome() is none {
-    if game.turn == :hunter {
-      if boards.is_empty() and freeing_bite(game.board) is none {
-        game.play(:pass)
-        continue
-      }
-
-      boards.push(game.board)
+    if game.turn == :hunter and not is_roused and freeing_bite(game.board) is none {
+      game.play(:pass)
+      continue
     }
 
+    if game.turn == :hunter { is_roused = true }
+    if is_roused and game.turn == side { boards.push(game.board) }
     _ = take_turn(edit game)
   }
 
@@ -141,8 +140,8 @@ test "the hunter keeps his plan, unless it fails and the slow model finds a move
   var kept = 0, saved = 0, lost = 0
 
   // Few games have a plan that needs saving, and these seeds were picked for having one.
-  for seed in [13, 82, 87, 101, 145, 200, 228] {
-    for board in boards_under_threat(u64(seed)) {
+  for seed in [13, 82, 101, 200, 254, 279, 370] {
+    for board in boards_under_threat(u64(seed), :hunter) {
       planned = plan(board, :hunter)
       chosen = choose_move(board, :hunter)
       if holds_against_every_bite(board, planned) {
@@ -180,6 +179,73 @@ test "a pass comes before a mend that's only as good, and after one that's bette
   var full = copy thick
   for around in grid.cords_at(knot("d3")) { full.net.strands[around] = max_strands }
   expect best_holding_move(full) == :pass
+}
+
+fn bites_as_spelled() -> List<Move> {
+  var bites = List<Move>()
+  for bitten in 0..cord_count { bites.extend(bites_of(bitten)) }
+  bites.sorted_by(bite => command.spell(bite))
+}
+
+// A slow model, which tries every bite after every move of the hunter's.
+fn is_sure_by_trying_all(board: Board, bite: Move) -> Bool {
+  if bite is not :gnaw(_, _) or board.refusal(bite) is not none { return false }
+  next = board.after(bite)
+  not next.is_lion_free() and not hunter_moves().any(move => {
+    next.refusal(move) is none and holds_against_every_bite(next, move)
+  })
+}
+
+test "the mouse keeps its usual move, unless the slow model finds that only others are sure" {
+  set_time_limit(120s)
+  var kept = 0, changed = 0, unsure = 0
+
+  // The search seldom misses a sure bite, and the last two seeds were picked because it does.
+  for seed in [13, 87, 145] {
+    for board in boards_under_threat(u64(seed), :mouse) {
+      usual = avoid_marooning(board, plan(board, :mouse))
+      chosen = choose_move(board, :mouse)
+      if is_freeing(board, usual) {
+        expect chosen == usual
+      } else if is_sure_by_trying_all(board, usual) {
+        expect chosen == usual
+        kept += 1
+      } else if bites_as_spelled().first_where(bite => is_sure_by_trying_all(board, bite))
+          is some(first) {
+        expect chosen == first
+        changed += 1
+      } else {
+        expect chosen == usual
+        unsure += 1
+      }
+    }
+  }
+
+  expect kept > 0 and changed > 0 and unsure > 0
+}
+
+fn board_after_ten_hints(seed: u64) -> Board {
+  var game = setup.new_game(seed, :mouse, :level(:hard))
+  for _ in 0..20 { _ = take_turn(edit game) }
+  game.board
+}
+
+test "a usual move that's sure is kept, though other sure bites come before it" {
+  set_time_limit(120s)
+  board = board_after_ten_hints(1)
+  sure = bites_as_spelled().filter(bite => is_sure_bite(board, bite))
+  expect sure.size == 11 and command.spell(sure[0]) == "c4 b4"
+  expect first_sure_bite(board) == sure[0]
+  expect command.spell(choose_move(board, :mouse)) == "e3 f3"
+}
+
+test "a rehearsal takes a sure bite, and so brings the dawn forward" {
+  expect setup.new_game(17, :mouse, :level(:hard)).mouse_turns_left == 12
+  expect command.spell(choose_move(board_after_ten_hints(17), :mouse)) == "c3 c2"
+}
+
+test "knots are numbered in alphabetical order" {
+  expect List.filled_by(knot_count, at => grid.knot_name(at)).is_sorted()
 }
 
 // Returns how many turns the mouse takes to free the lion, or 20 if it can't in that many.

@@ -182,6 +182,29 @@ pub spec fn hints_win(game: Game, player: Side) -> Bool {
 pub proof fn hints_keep_a_sure_win(board: Board, bite: Move, turns: Int) {
   require opponent.is_sure(board, bite), turns >= 2
   claim forecast(board, :mouse, turns) != :held
+
+  has_move = opponent.choose_move(board, :mouse) returns _
+  if not has_move { return }
+  bitten = board.after(opponent.choose_move(board, :mouse))
+  if bitten.is_lion_free() { return }
+  prove every reply: Move { not opponent.holds(bitten, reply) }
+  mouse_wins_if_nothing_holds(bitten, turns - 1)
+}
+
+proof fn mouse_wins_if_nothing_holds(board: Board, turns: Int) {
+  require turns >= 1, every move: Move { not opponent.holds(board, move) }
+  claim forecast(board, :hunter, turns) != :held
+
+  has_move = opponent.choose_move(board, :hunter) returns _
+  if not has_move { return }
+  reply = opponent.choose_move(board, :hunter)
+  mended = board.after(reply)
+  prove not opponent.holds(board, reply)
+  prove if not mended.is_lion_free() and opponent.choose_move(mended, :mouse) returns last {
+    opponent.is_freeing(mended, last)
+  }
+
+  prove forecast(mended, :mouse, turns) != :held
 }
 
 // This plays out the rest of the game, so it takes as long as that many turns do.

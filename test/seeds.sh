@@ -25,8 +25,9 @@ done << END
 9 3417638114 11
 10 3654675872 14
 11 3054953437 10
-17 1443915857 13
+17 1443915857 12
 85 2330195790 13
+254 3755728184 12
 498 2754340255 11
 506 2322302384 13
 1552 3299445880 14
