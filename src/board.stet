@@ -221,3 +221,22 @@ spec fn with_scrap(cut: Cut, scrap: Cut, goes_with_lion: Bool) -> Cut {
 
   moved
 }
+
+pub proof fn Board.bite_weakens_seams_by_one(self, at: Knot, bitten: Cord) {
+  claim if @is_legal(:gnaw(at, bitten)) {
+    every cut: Cut {
+      cut_cost(@after(:gnaw(at, bitten)).net, cut) >= cut_cost(@net, cut) - 1
+    }
+  }
+
+  if not @is_legal(:gnaw(at, bitten)) { return }
+  spec thinned = @after(:gnaw(at, bitten)).net
+  prove every cut: Cut { cut_cost(thinned, cut) >= cut_cost(@net, cut) - 1 } by {
+    sum_differs_at(
+      range_list(0, grid.cord_count),
+      bitten,
+      cord => strands_broken(thinned, cut, cord),
+      cord => strands_broken(@net, cut, cord),
+    )
+  }
+}

@@ -345,6 +345,15 @@ fn freeing_bite(board: Board) -> Move? {
     every at: Knot, cord: Cord { not is_freeing(board, :gnaw(at, cord)) }
   }
 
+  // One bite can't free the lion while every seam has a strand to spare.
+  if seam.weakest(board.net).strands > board.strength {
+    prove every at: Knot, cord: Cord { not is_freeing(board, :gnaw(at, cord)) } by {
+      board.bite_weakens_seams_by_one(at, cord)
+    }
+
+    return none
+  }
+
   for cord in 0..cord_count {
     invariant every at: Knot, tried: Cord {
       tried >= cord or not is_freeing(board, :gnaw(at, tried))
