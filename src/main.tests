@@ -431,6 +431,34 @@ test "of several sure bites, the computer mouse takes the first in alphabetical 
   })
 }
 
+const told_cut_off =
+  "Holes have cut you off, so no bite can free the lion. Type retry or undo to go back.\n"
+
+test "a mouse that's cut off is told so on every turn, until it goes back" with scenarios {
+  set_time_limit(120s)
+  with_program(() => {
+    shown = answers_to("--side mouse", ["d4 d5", "d5 d4", "hint", "pass", "retry"], seed: 5)
+    expect shown[0].ends_with("\nThe mouse is at d4, with 12 turns left before dawn.\n")
+    expect shown[1].ends_with("The mouse is at d5, with 11 turns left before dawn.\n{told_cut_off}")
+    expect shown[2] == "Try: pass\n"
+    expect shown[3].ends_with("The mouse is at d5, with 10 turns left before dawn.\n{told_cut_off}")
+    expect shown[4] == "Taken back: pass\nTaken back: d5 d4\n{position_in(shown[0])}"
+  })
+}
+
+test "a mouse can be cut off on a stake, or on the lion" with scenarios {
+  (typed, last) = each(
+    ("run e2\nrun f1\n" + "g1 f1\n".repeat(3) + "g1 g2\n".repeat(3), "g1, with 8"),
+    (["c3", "d2", "d4", "e3"].map(far => "d3 {far}\n".repeat(3)).join(""), "d3, with 4"),
+  )
+
+  with_program(() => {
+    output = play("--side mouse --level easy", typed, seed: 5)
+    expect output.contains("\nThe mouse is at {last} turns left before dawn.\n{told_cut_off}")
+    expect output.count(told_cut_off) == 1
+  })
+}
+
 fn lost_on(move: Str, hint: Str) -> Text {
   "You lose.\nThe game turned on your move {move}.\n"
     + "Following the hints from there, starting with {hint}, would have won.\n"
