@@ -24,11 +24,11 @@ pub fn ragged_net(seed: u32) -> Net {
   sample
 }
 
-// Says of each knot whether the mouse can get there, by spreading along every cord twice.
-pub fn reach_by_spreading(sample: Net, mouse: Knot) -> [Bool; grid.knot_count] {
+// Says of each knot whether the mouse can get there, by spreading along every cord that many times.
+pub fn reach_by_spreading(sample: Net, mouse: Knot, steps: Int = 2) -> [Bool; grid.knot_count] {
   var reached = [false; grid.knot_count]
   reached[mouse] = true
-  for _ in 0..2 {
+  for _ in 0..steps {
     earlier = reached
     for path, strands in sample.strands {
       ends = grid.ends(path)

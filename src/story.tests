@@ -1,5 +1,5 @@
 import ./picture { SeamStyle }
-import ./samples { cheapest_cut_by_columns, cord, even_net, knot, ragged_net }
+import ./samples { cheapest_cut_by_columns, cord, even_net, knot, ragged_net, reach_by_spreading }
 
 fn sample_board(strength: Int) -> Board {
   var board = Board { net: even_net(2), strength, mouse: knot("d3") }
@@ -46,6 +46,33 @@ test "the cords that are listed are a cheapest cut, and cutting them frees the l
   expect cheapest_cut_by_columns(torn) == 0
 }
 
+// A slow model, which follows the cords as far as they go.
+fn can_get_to(board: Board, role: net.Role) -> Bool {
+  for at, is_reached in reach_by_spreading(board.net, board.mouse, grid.knot_count) {
+    if is_reached and board.net.roles[at] == role { return true }
+  }
+
+  false
+}
+
+// What has to follow the line that says where the mouse is.
+fn warning_by_spreading(board: Board) -> Str {
+  if can_get_to(board, :lion) and can_get_to(board, :stake) { return "" }
+  "\nHoles have cut you off, so no bite can free the lion. Type retry or undo to go back."
+}
+
+test "from every knot, the mouse is told that it's cut off just when the slow model says" (
+  seed: u32,
+) {
+  // With this many holes, most nets are in several pieces.
+  var sample = ragged_net(seed)
+  for edit strands in sample.strands { strands = max(strands - 1, 0) }
+  for mouse in 0..grid.knot_count {
+    board = Board { net: sample, strength: 0, mouse }
+    expect position(Game.new(board, 2)).cut_text(" before dawn.").1 == warning_by_spreading(board)
+  }
+}
+
 test "a turn shows the board as it is, and how far the lion is from escaping" (
   seed: u32,
   mouse: grid.Knot,
@@ -57,7 +84,7 @@ test "a turn shows the board as it is, and how far the lion is from escaping" (
     {picture.of_board(board)}
 
     The weakest seam has {strands}, and the lion's strength is {strength}.
-    The mouse is at {knot_name(mouse)}, with 1 turn left before dawn.
+    The mouse is at {knot_name(mouse)}, with 1 turn left before dawn.{warning_by_spreading(board)}
     """
 }
 
