@@ -21,6 +21,7 @@
 15. A seed gives the same net with or without `--turns`.
 16. The options in the line that names a game start that same game again.
 17. If no bite frees the lion and some bite is sure, the computer mouse takes a sure bite, and a mouse's hint gives one. A legal bite is *sure* if it doesn't free the lion, but no move of the hunter's then holds.
+18. I'm told that I'm cut off, whenever my position is shown, exactly when holes part the mouse from the lion or from every stake.
 
 ## Other rules
 - A player may borrow a strand that frees the lion, with no warning, and loses by it. The net is judged once the strand is tied in its new place, and not while it's in his hand.

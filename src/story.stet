@@ -12,6 +12,9 @@ pub const title = "THE MOUSE AND THE NET"
 pub const still_winnable = "The hints can still win from here."
 pub const prompt_after_loss = "Type retry, undo, moves or quit:"
 
+const cut_off =
+  "Holes have cut you off, so no bite can free the lion. Type retry or undo to go back."
+
 pub const unusable_turns =
   "--turns has to be a whole number from {shortest_night} to {longest_night}"
 
@@ -70,11 +73,12 @@ pub table prompt(player: Side) -> Str {
 
 pub fn position(game: Game) -> Text {
   turns = game.mouse_turns_left.with_noun("turn", "turns")
+  warning = if game.board.is_marooned() { "\n{cut_off}" } else { "" }
   """
     {picture.of_board(game.board)}
 
     {measure(game.board, seam.weakest(game.board.net))}
-    The mouse is at {knot_name(game.board.mouse)}, with {turns} left before dawn.
+    The mouse is at {knot_name(game.board.mouse)}, with {turns} left before dawn.{warning}
     """
 }
 
