@@ -203,6 +203,28 @@ pub proof fn Board.marooned_bite_is_harmless(self, at: Knot, bitten: Cord) {
   }
 }
 
+// Whatever either side does, a marooned mouse stays marooned.
+pub proof fn Board.marooning_lasts(self, move: Move) {
+  require @is_marooned(), @is_legal(move)
+  claim @after(move).is_marooned()
+
+  spec next = @after(move)
+  prove every scrap: Cut {
+    if @is_stranded_on(scrap) { next.is_stranded_on(scrap) }
+  } by {
+    prove every cord: Cord { strands_broken(@net, scrap, cord) == 0 } by {
+      net.no_cord_costs_more_than_its_cut(@net, scrap, cord)
+    }
+
+    prove scrap[next.mouse]
+    sum_le(
+      range_list(0, grid.cord_count),
+      cord => strands_broken(next.net, scrap, cord),
+      cord => strands_broken(@net, scrap, cord),
+    )
+  }
+}
+
 spec fn Board.is_stranded_on(self, scrap: Cut) -> Bool {
   scrap[@mouse]
     and cut_cost(@net, scrap) == 0

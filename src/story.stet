@@ -72,6 +72,8 @@ pub table prompt(player: Side) -> Str {
 }
 
 pub fn position(game: Game) -> Text {
+  claim result.ends_with(cut_off) == game.board.is_marooned()
+
   turns = game.mouse_turns_left.with_noun("turn", "turns")
   warning = if game.board.is_marooned() { "\n{cut_off}" } else { "" }
   """
