@@ -614,13 +614,52 @@ fn refusal_of(arguments: Str) -> Text {
   finished.stderr
 }
 
-test "a --turns that isn't from 2 to 25, or comes with a level, is refused" with scenarios {
+fn told_whole_number(range: Str) -> Text {
+  "mouse-net: --turns has to be a whole number from {range} (see --help)\n"
+}
+
+test "a --turns that isn't from 2 to 25 is refused with the range for the side and the seed"
+    with scenarios {
+  set_time_limit(120s)
   with_program(() => {
     for value in ["0", "1", "26", "-3", "twelve", "12.5", "99999999999999999999", ""] {
       expect refusal_of("--seed 5 --side mouse --turns {value}")
-        == "mouse-net: --turns has to be a whole number from 2 to 25 (see --help)\n"
+        == told_whole_number("11 to 25 for the mouse on seed 5")
     }
 
+    expect refusal_of("--seed 5 --side hunter --turns twelve")
+      == told_whole_number("2 to 10 for the hunter on seed 5")
+    expect refusal_of("--side mouse --turns 0") == told_whole_number("10 to 25 for the mouse")
+    for arguments in [
+      "--side hunter --turns 26",
+      "--turns -3 --side hunter",
+      "--turns=26 --side=hunter",
+      "--turns --side hunter",
+      "--turns 5 --side mouse --side hunter --turns 26",
+    ] {
+      expect refusal_of(arguments) == told_whole_number("2 to 13 for the hunter")
+    }
+  })
+}
+
+test "with no side, or with another mistake, the range that's given is 2 to 25" with scenarios {
+  with_program(() => {
+    for arguments in [
+      "--seed 5 --turns 26",
+      "--side hunter --turns 26 --level easy",
+      "--side hunter --turns --seed five",
+      "--side hunter -turns 5",
+    ] {
+      expect refusal_of(arguments) == told_whole_number("2 to 25")
+    }
+
+    expect refusal_of("--side hunter --turns 26 --seed five")
+      == "mouse-net: --seed has to be an integer (see --help)\n"
+  })
+}
+
+test "a --turns that comes with a level is refused" with scenarios {
+  with_program(() => {
     for both in ["--turns 12 --level easy", "--level normal --turns 12"] {
       expect refusal_of("--seed 5 --side mouse {both}")
         == "mouse-net: --turns takes the place of --level, so give only one of them (see --help)\n"
