@@ -710,6 +710,30 @@ test "with no seed, a night is refused if no net would suit it" with scenarios {
   })
 }
 
+// Reads the first "from 2 to 13" in a refusal.
+fn range_offered(refusal: Str) -> (Int, Int) {
+  rest = refusal.cut_text(" from ").1 else panic("no range is offered")
+  [low, "to", high, ..] = rest.words().list()[..] else panic("no range is offered")
+  (low.to_int() else panic("not a number"), high.to_int() else panic("not a number"))
+}
+
+// The lion gets free on turn 10 of seed 8's rehearsal, and on turn 14 of seed 2's.
+test "a side is offered one range by every refusal, and it ends where the refusals begin"
+    with scenarios {
+  set_time_limit(120s)
+  options = "--side {each(Side.all).name}{each("", " --seed 8", " --seed 2")}"
+  with_program(() => {
+    (shortest, longest) = range_offered(refusal_of("{options} --turns many"))
+    for turns in [shortest, longest] {
+      expect run_command("{options} --turns {turns}").exit_code == 0
+    }
+
+    for turns in [shortest - 1, longest + 1] {
+      expect range_offered(refusal_of("{options} --turns {turns}")) == (shortest, longest)
+    }
+  })
+}
+
 test "--help explains --turns" with scenarios {
   with_program(() => {
     help = run_command("--help").stdout
