@@ -1,7 +1,7 @@
 # Notes
 
 ## Open questions
-- Should `--turns` allow a night that the hints can't win? The ticket gives 2 to 25 turns, but on any net a mouse's hints lose a night that's too short, and a hunter's lose one that's too long. That would break rules 9 and 13, which the ticket doesn't name, so such a night is refused. On seed 5, a mouse may have 11 to 25 turns and a hunter 2 to 10. So no mouse gets fewer than 10, and no hunter more than 13. To allow the rest, those rules have to change, and `retry` and a loss need something to say when there's no turning point.
+None.
 
 ## Rules that must always hold
 1. The lion escapes exactly when the cheapest cut between him and the stakes is below his strength. A tie holds him.
@@ -31,6 +31,7 @@
 - The computer mouse makes the move that its search chooses, or the best-rated one that doesn't maroon it if that would. But if that move neither frees the lion nor is sure, and another bite is sure, it takes the sure bite that's first in alphabetical order, as a hint spells it. It does so however near the dawn is, and it may miss a win that takes longer.
 - Without `--turns`, dawn is set by a rehearsal in which the computer plays itself, and only nets where the lion gets free on turn 10 to 14 are used. If that's turn T, a mouse player gets T turns on hard, T + 2 on normal and T + 5 on easy. A hunter player has to last T - 1, T - 2 or T - 4.
 - `--turns N` takes a whole number from 2 to 25, and can't be given with `--level`. A mouse needs N to be at least T, and a hunter needs it to be below T. Any other N is refused as a wrong option, and the line gives the range for that side and seed. If I'm asked for my side, that refusal comes after my answer.
+- A `--turns` that's missing its value, or isn't a whole number from 2 to 25, is refused with that same range if `--side` is given and nothing else is wrong. With no side, or with another mistake such as a `--level`, the line just says 2 to 25, and no side is asked for.
 - With `--turns` and no seed, the program picks a net on which the hints win that night. It refuses only a night that no net would suit, which is under 10 turns for a mouse or over 13 for a hunter.
 - The weakest seam starts with three strands more than the lion's strength, and the mouse starts on the lion's middle knot.
 - The mouse may run over the lion and the stakes. A player may maroon it, and the game still goes on until dawn.

@@ -36,8 +36,10 @@ type Action = moved(Move) | went_back | quit
 
 fn main() -> u8 {
   options = cli.read<Options>("mouse-net") catch e {
+    if e.name != "--turns" { return cli.report(e) }
+
     // cli's own messages don't all say which numbers would do.
-    return if e.name == "--turns" { refuse(story.unusable_turns) } else { cli.report(e) }
+    return refuse(story.unusable_turns(offer_for_other_options()))
   }
 
   run(options) catch e {
@@ -46,6 +48,22 @@ fn main() -> u8 {
   }
 
   0
+}
+
+// Reads the command line again without --turns, and returns the nights that would suit the rest of
+// it. Returns none if it gives no side, or has another mistake.
+fn offer_for_other_options() -> Unwinnable? {
+  var others = List<Str>(), follows_turns = false
+  arguments = Env.args()
+  for word in arguments {
+    is_value = follows_turns and not word.starts_with("--")
+    follows_turns = word == "--turns"
+    if not (follows_turns or is_value or word.starts_with("--turns=")) { others.push(word) }
+  }
+
+  options = cli.parse<Options>("mouse-net", others) catch _ { return none }
+  if options.level is not none { return none }
+  setup.nights_to_offer(options.seed, try options.side)
 }
 
 fn refuse(message: Str) -> u8 {

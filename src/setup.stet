@@ -61,7 +61,7 @@ pub fn new_game(seed: u64, player: Side, night: Night) -> Game {
     :level(level) if player == :mouse => Game.new(board, freed_on + level.mouse_grace)
     :level(level) => Game.new(board, freed_on - 1 - level.hunter_grace)
     :turns(turns) => {
-      check_winnable(turns, player, freed_on, seed)
+      check_winnable(turns, winnable_nights(player, freed_on, seed))
       Game.new(board, turns)
     }
   }
@@ -80,18 +80,38 @@ pub fn check_any_net_suits(player: Side, night: Night) {
   }
 
   :turns(turns) = night else return
-  kindest = if player == :mouse { shortest_rehearsal } else { longest_rehearsal }
-  check_winnable(turns, player, kindest, none)
+  check_winnable(turns, winnable_nights(player, kindest_rehearsal(player), none))
+}
+
+// Returns what a refusal offers. With a seed, this takes as long as setting up its game.
+pub fn nights_to_offer(seed: u64?, player: Side) -> Unwinnable {
+  claim result.seed == seed and result.player == player
+  claim if seed is some(given) {
+    every turns: Turns {
+      (result.shortest <= turns <= result.longest) == hints_win_night(given, player, turns)
+    }
+  }
+
+  freed_on = if seed is some(given) { find_close_board(given).1 } else { kindest_rehearsal(player) }
+  winnable_nights(player, freed_on, seed)
+}
+
+fn kindest_rehearsal(player: Side) -> Int {
+  if player == :mouse { shortest_rehearsal } else { longest_rehearsal }
 }
 
 // `freed_on` is the turn on which the lion got free in the net's rehearsal.
-fn check_winnable(turns: Turns, player: Side, freed_on: Int, seed: u64?) {
+fn winnable_nights(player: Side, freed_on: Int, seed: u64?) -> Unwinnable {
   (shortest, longest) = match player {
     :mouse => (freed_on, longest_night)
     :hunter => (shortest_night, freed_on - 1)
   }
 
-  if turns < shortest or turns > longest { fail Unwinnable { seed, player, shortest, longest } }
+  Unwinnable { seed, player, shortest, longest }
+}
+
+fn check_winnable(turns: Turns, offer: Unwinnable) {
+  if turns < offer.shortest or turns > offer.longest { fail offer }
 }
 
 pub proof fn only_the_seed_decides_the_net(seed: u64, player: Side, night: Night) {

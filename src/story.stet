@@ -15,13 +15,18 @@ pub const prompt_after_loss = "Type retry, undo, moves or quit:"
 const cut_off =
   "Holes have cut you off, so no bite can free the lion. Type retry or undo to go back."
 
-pub const unusable_turns =
-  "--turns has to be a whole number from {shortest_night} to {longest_night}"
+pub fn unusable_turns(offer: Unwinnable?) -> Text {
+  range = offer.map(nights => range_of(nights)) else "{shortest_night} to {longest_night}"
+  "--turns has to be a whole number from {range}"
+}
 
 pub fn unwinnable(refusal: Unwinnable) -> Text {
-  on_net = if refusal.seed is some(seed) { " on seed {seed}" } else { "" }
-  "--turns has to be from {refusal.shortest} to {refusal.longest}"
-    + " for the {refusal.player.name}{on_net}, or even the hints would lose"
+  "--turns has to be from {range_of(refusal)}, or even the hints would lose"
+}
+
+fn range_of(offer: Unwinnable) -> Text {
+  on_net = if offer.seed is some(seed) { " on seed {seed}" } else { "" }
+  "{offer.shortest} to {offer.longest} for the {offer.player.name}{on_net}"
 }
 
 pub fn name_of_game(seed: u64, player: Side, night: Night) -> Text {
