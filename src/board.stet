@@ -217,11 +217,6 @@ pub proof fn Board.marooning_lasts(self, move: Move) {
     }
 
     prove scrap[next.mouse]
-    sum_le(
-      range_list(0, grid.cord_count),
-      cord => strands_broken(next.net, scrap, cord),
-      cord => strands_broken(@net, scrap, cord),
-    )
   }
 }
 
@@ -249,16 +244,5 @@ pub proof fn Board.bite_weakens_seams_by_one(self, at: Knot, bitten: Cord) {
     every cut: Cut {
       cut_cost(@after(:gnaw(at, bitten)).net, cut) >= cut_cost(@net, cut) - 1
     }
-  }
-
-  if not @is_legal(:gnaw(at, bitten)) { return }
-  spec thinned = @after(:gnaw(at, bitten)).net
-  prove every cut: Cut { cut_cost(thinned, cut) >= cut_cost(@net, cut) - 1 } by {
-    sum_differs_at(
-      range_list(0, grid.cord_count),
-      bitten,
-      cord => strands_broken(thinned, cut, cord),
-      cord => strands_broken(@net, cut, cord),
-    )
   }
 }

@@ -219,10 +219,6 @@ proof fn mouse_wins_if_nothing_holds(board: Board, turns: Int) {
   if not has_move { return }
   reply = opponent.choose_move(board, :hunter)
   mended = board.after(reply)
-  prove not opponent.holds(board, reply)
-  prove if not mended.is_lion_free() and opponent.choose_move(mended, :mouse) returns last {
-    opponent.is_freeing(mended, last)
-  }
 
   prove forecast(mended, :mouse, turns) != :held
 }
