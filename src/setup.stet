@@ -198,7 +198,7 @@ pub spec fn hints_win(game: Game, player: Side) -> Bool {
   forecast(game.board, game.turn, game.mouse_turns_left) == goal(player)
 }
 
-// The hints never lose a game that the mouse can win in two bites, and so `retry` leaves it alone.
+// The hints never lose a game with a sure bite and a turn to follow it, so `retry` leaves it alone.
 pub proof fn hints_keep_a_sure_win(board: Board, bite: Move, turns: Int) {
   require opponent.is_sure(board, bite), turns >= 2
   claim forecast(board, :mouse, turns) != :held
