@@ -6,9 +6,13 @@ import ./grid { cord_count, knot_count }
 
 fn with_program(scene: fn()) { scenarios.run(main, autostart: false, scene) }
 
-// Returns what's printed.
-fn play(options: Str, input: Str, seed: u64 = 3) -> Text {
-  finished = run_command("--seed {seed} {options}", input: input)
+fn as_input(lines: [Str]) -> Text { lines.map(line => "{line}\n").join("") }
+
+fn times(count: Size, line: Str) -> List<Str> { List.filled(count, line) }
+
+// Types the lines and ends the input. Returns all that's printed.
+fn play(options: Str, lines: [Str], seed: u64 = 3) -> Text {
+  finished = run_command("--seed {seed} {options}", input: as_input(lines))
   expect finished.exit_code == 0 and finished.stderr == ""
   finished.stdout
 }
@@ -18,7 +22,7 @@ fn up_to_turning_point(output: Str) -> Text { output.cut_text("The game turned o
 
 test "a mouse that only waits loses at dawn" with scenarios {
   with_program(() => {
-    output = up_to_turning_point(play("--side mouse --level hard", "pass\n".repeat(20)))
+    output = up_to_turning_point(play("--side mouse --level hard", times(20, "pass")))
     expect output.contains("with 11 turns left before dawn")
     expect output.count("The mouse waits.") == 11
     expect output.contains("The seam that held") and output.ends_with("You lose.\n")
@@ -27,14 +31,14 @@ test "a mouse that only waits loses at dawn" with scenarios {
 
 test "a hunter who only waits loses the lion" with scenarios {
   with_program(() => {
-    output = up_to_turning_point(play("--side hunter", "pass\n".repeat(20)))
+    output = up_to_turning_point(play("--side hunter", times(20, "pass")))
     expect output.contains("The seam that tore") and output.ends_with("You lose.\n")
   })
 }
 
 test "a hunter who borrows rope that the net can't spare loses at once" with scenarios {
   with_program(() => {
-    output = up_to_turning_point(play("--side hunter", "pass\npass\ne3-f3 a1-b1\npass\n"))
+    output = up_to_turning_point(play("--side hunter", ["pass", "pass", "e3-f3 a1-b1", "pass"]))
     expect output.contains("The hunter takes a strand from e3-f3, and adds it to a1-b1.")
     expect output.count("The mouse, at") == 3 and output.count("The hunter waits.") == 2
     expect output.contains("The seam that tore")
@@ -44,7 +48,7 @@ test "a hunter who borrows rope that the net can't spare loses at once" with sce
 
 test "a borrowed strand is tied in its new place before the lion bursts free" with scenarios {
   with_program(() => {
-    typed = "pass\npass\na1-b1 a1-a2\n"
+    typed = ["pass", "pass", "a1-b1 a1-a2"]
     output = up_to_turning_point(play("--side hunter --level easy", typed, seed: 40))
     expect output.contains("The hunter takes a strand from a1-b1, and adds it to a1-a2.")
     expect output.count("The mouse, at") == 3
@@ -54,7 +58,7 @@ test "a borrowed strand is tied in its new place before the lion bursts free" wi
 
 test "a hunter's hint stops the mouse's last bite" with scenarios {
   with_program(() => {
-    typed = "pass\npass\nc3-d3 f1-g1\nc3-d3 b2-c2\nd3-e3 a5-b5\nhint\na1-a2 d1-d2\n"
+    typed = ["pass", "pass", "c3-d3 f1-g1", "c3-d3 b2-c2", "d3-e3 a5-b5", "hint", "a1-a2 d1-d2"]
     output = play("--side hunter --level easy", typed, seed: 72)
     expect output.contains("Try: a1-a2 d1-d2\n") and output.contains("Dawn breaks.")
     expect output.ends_with("has 18 strands, and the lion's strength is 18.\nYou win.\n")
@@ -63,7 +67,10 @@ test "a hunter's hint stops the mouse's last bite" with scenarios {
 
 test "a hunter's hint stops a freeing bite before the last turn too" with scenarios {
   with_program(() => {
-    typed = "pass\npass\nc3-d3 b2-c2\nc3-d3 b2-c2\nc3-d3 e3-f3\nd3-e3 b1-c1\nhint\na1-a2 c2-c3\n"
+    typed = [
+      "pass", "pass", "c3-d3 b2-c2", "c3-d3 b2-c2", "c3-d3 e3-f3", "d3-e3 b1-c1", "hint",
+      "a1-a2 c2-c3",
+    ]
     (before, after) = play("--side hunter --level easy", typed, seed: 82).cut_text("Try: ")
     expect before.ends_with("with 2 turns left before dawn.\n{story.prompt(:hunter)}\n")
     expect after is some(rest)
@@ -83,7 +90,7 @@ fn told_mend(mend: Str) -> Text {
 
 test "the computer hunter keeps to his plan until only another mend would hold" with scenarios {
   with_program(() => {
-    typed = "c4 c5\n" + "b4 c4\n".repeat(3) + "b3 c3\n".repeat(4) + "c2 c3\n".repeat(3)
+    typed = ["c4 c5"] + times(3, "b4 c4") + times(4, "b3 c3") + times(3, "c2 c3")
     output = play("--side mouse --level hard", typed, seed: 17)
     mends = [
       "c3-d3 f1-g1",
@@ -105,8 +112,8 @@ test "the computer hunter keeps to his plan until only another mend would hold" 
 
 test "the computer hunter takes the mend that leaves the strongest seam" with scenarios {
   with_program(() => {
-    typed = "e4 f4\n" + "e3 f3\n".repeat(4) + "e4 e5\n".repeat(2) + "e2 f2\n".repeat(3) + "e1 e2\n"
-    output = play("--side mouse --level hard", "{typed}c1 b1\n", seed: 85)
+    typed = ["e4 f4"] + times(4, "e3 f3") + times(2, "e4 e5") + times(3, "e2 f2")
+    output = play("--side mouse --level hard", typed + ["e1 e2", "c1 b1"], seed: 85)
     expect output.cut_text("gnaws e1-e2 down to 1.\n").1 is some(rest)
       and rest.starts_with(told_mend("a1-b1 b4-c4"))
       and rest.contains("has 20 strands, and the lion's strength is 19.\nThe mouse is at e1")
@@ -118,7 +125,7 @@ test "the computer hunter takes the mend that leaves the strongest seam" with sc
 
 test "a hunter who can't stop the next bite is still given the search's mend" with scenarios {
   with_program(() => {
-    typed = "pass\npass\nc3-d3 e4-e5\nhint\nc3-d3 a2-b2\n"
+    typed = ["pass", "pass", "c3-d3 e4-e5", "hint", "c3-d3 a2-b2"]
     output = up_to_turning_point(play("--side hunter --level easy", typed, seed: 40))
     expect output.contains("Try: c3-d3 a2-b2\n")
     expect output.contains("to a2-b2.\nThe mouse, at f3, gnaws right through f3-g3.\n")
@@ -128,7 +135,7 @@ test "a hunter who can't stop the next bite is still given the search's mend" wi
 
 test "a run moves the mouse, and uses up its turn" with scenarios {
   with_program(() => {
-    output = play("--level hard", "m\nrun b3\nrun a2\n")
+    output = play("--level hard", ["m", "run b3", "run a2"])
     expect output.contains("The mouse runs to b3.")
     expect output.contains("The mouse is at a2, with 9 turns left")
   })
@@ -136,7 +143,7 @@ test "a run moves the mouse, and uses up its turn" with scenarios {
 
 test "the player is asked for a side until they name one" with scenarios {
   with_program(() => {
-    output = play("", "lion\n Hunter\r\n")
+    output = play("", ["lion", " Hunter\r"])
     expect output.count("the mouse or the hunter?") == 2
     expect output.contains("--seed 3 --side hunter --level normal")
   })
@@ -144,9 +151,9 @@ test "the player is asked for a side until they name one" with scenarios {
 
 test "a side can be named by its first letter" with scenarios {
   with_program(() => {
-    expect play("", "h\n") == play("", "hunter\n")
-    expect play("", "m\n") == play("", "mouse\n")
-    expect play("", "q\nmouse\n") == play("", "")
+    expect play("", ["h"]) == play("", ["hunter"])
+    expect play("", ["m"]) == play("", ["mouse"])
+    expect play("", ["q", "mouse"]) == play("", [])
   })
 }
 
@@ -180,8 +187,8 @@ fn told_turning_point(made: [(Game, Move)], player: Side) -> Text {
 }
 
 // Plays a game with no terminal. Returns what the player would type, and what they should be shown.
-fn script_game(take game: Game, player: Side, edit rng: Rng) -> (Text, Text) {
-  var typed = "", shown = "", made = List<(Game, Move)>()
+fn script_game(take game: Game, player: Side, edit rng: Rng) -> (List<Text>, Text) {
+  var typed = List<Text>(), shown = "", made = List<(Game, Move)>()
   loop {
     if game.outcome() is some(outcome) {
       shown.add("\n{story.ending(game.board, outcome, player)}\n")
@@ -193,14 +200,14 @@ fn script_game(take game: Game, player: Side, edit rng: Rng) -> (Text, Text) {
     var move = opponent.choose_move(game.board, side)
     if side == player {
       prompt = story.prompt(player)
-      typed.add("seam\nhelp\nhint\n")
+      typed += ["seam", "help", "hint"]
       shown.add("\n{story.position(game)}\n{prompt}\n")
       shown.add("\n{story.weakest_seam(game.board)}\n{prompt}\n")
       shown.add("\n{story.help(player)}\n{prompt}\n")
       shown.add("Try: {command.spell(move)}\n{prompt}\n")
       loop {
         move = random_move(player, edit rng)
-        typed.add("{command.spell(move)}\n")
+        typed.push(command.spell(move))
         reason = game.board.refusal(move) else break
         shown.add("{story.refusal(reason)}\n{prompt}\n")
       }
@@ -220,17 +227,17 @@ test "all that's printed in a game of random moves is about the game as it stand
   (typed, shown) = script_game(setup.new_game(3, player, :level(level)), player, edit rng)
   options = "--side {player.name} --level {level.name}"
   with_program(() => {
-    expect play(options, typed)
+    expect play(options, typed.map(line => line[..]))
       == "{story.title}\n\n{story.help(player)}\n\nThis game is --seed 3 {options}\n{shown}"
   })
 }
 
 test "quitting, or the end of the input, ends the game with no winner" with scenarios {
   with_program(() => {
-    expect play("--side mouse", "quit\npass\n") == play("--side mouse", "")
-    expect play("--side mouse", "").ends_with("You slip away into the night.\n")
-    expect play("", "quit\nmouse\n") == play("", "")
-    expect play("", "").ends_with("the mouse or the hunter?\n")
+    expect play("--side mouse", ["quit", "pass"]) == play("--side mouse", [])
+    expect play("--side mouse", []).ends_with("You slip away into the night.\n")
+    expect play("", ["quit", "mouse"]) == play("", [])
+    expect play("", []).ends_with("the mouse or the hunter?\n")
   })
 }
 
@@ -241,15 +248,16 @@ fn after_first_bite(output: Str) -> Text {
 
 test "mistakes, refused moves and questions cost nothing" with scenarios {
   with_program(() => {
-    output =
-      play("--side mouse", "roar\n\nz9 z8\na1 c3\na1 a2\na1-a2 b1-b2\nseam\nhint\nhelp\nc3 c2\n")
+    output = play("--side mouse", [
+      "roar", "", "z9 z8", "a1 c3", "a1 a2", "a1-a2 b1-b2", "seam", "hint", "help", "c3 c2",
+    ])
     expect output.contains("I don't understand that.")
     expect output.contains("The knots go from a1 to g5.")
     expect output.contains("No cord joins a1 to c3.")
     expect output.contains("You can't reach a1")
     expect output.contains("A mouse can't mend.")
     expect output.contains("The weakest seam (= and H): ") and output.contains("Try: ")
-    expect after_first_bite(output) == after_first_bite(play("--side mouse", "c3 c2\n"))
+    expect after_first_bite(output) == after_first_bite(play("--side mouse", ["c3 c2"]))
   })
 }
 
@@ -262,16 +270,16 @@ test "each refused mend is explained, and costs nothing" with scenarios {
       ("d1-e1 a1-b1", "You can't take the last strand of d1-e1."),
       ("a1-b1 a1-a2", "The knots of a1-a2 can't hold more than 4 strands."),
     ]
-    typed = refusals.map(((line, _)) => "{line}\n").join("")
+    typed = refusals.map(((line, _)) => line)
     answers = refusals.map(((_, answer)) => "{answer}\n{story.prompt(:hunter)}\n").join("")
-    expect play("--side hunter", "{typed}pass\n")
-      == play("--side hunter", "pass\n").replace("The hunter waits.", "{answers}The hunter waits.")
+    expect play("--side hunter", typed + ["pass"])
+      == play("--side hunter", ["pass"]).replace("The hunter waits.", "{answers}The hunter waits.")
   })
 }
 
 test "the hunter can't move the mouse" with scenarios {
   with_program(() => {
-    output = play("--side hunter", "c3 c2\nrun c3\n")
+    output = play("--side hunter", ["c3 c2", "run c3"])
     expect output.count("A hunter names two cords") == 2
     expect output.count("The mouse, at") == 1
   })
@@ -280,7 +288,7 @@ test "the hunter can't move the mouse" with scenarios {
 // Returns what's printed in answer to each of the lines, up to the next question.
 fn answers_to(options: Str, lines: [Str], seed: u64) -> List<Text> {
   var parts = List<Text>()
-  for line in play(options, lines.join("\n") + "\n", seed).lines() {
+  for line in play(options, lines, seed).lines() {
     if line.starts_with("Your move, ") or line == "Type retry, undo, moves or quit:" {
       parts.push("")
     } else if not parts.is_empty() {
@@ -309,7 +317,7 @@ test "a hunter's list of moves ends with the mouse's" with scenarios {
   })
 }
 
-fn opening_position(options: Str, seed: u64) -> Text { position_in(play(options, "", seed)) }
+fn opening_position(options: Str, seed: u64) -> Text { position_in(play(options, [], seed)) }
 
 // Returns the first position that's shown, with the blank line before it.
 fn position_in(output: Str) -> Text {
@@ -354,7 +362,7 @@ test "a hunter can't take back the mouse's opening move" with scenarios {
 // program has to end by itself. Returns how many hints that took.
 fn hints_to_win_after(options: Str, lines: [Str], seed: u64) -> Int {
   program = start_command("--seed {seed} {options}")
-  program.type_text(lines.join("\n") + "\n")
+  program.type_text(as_input(lines))
   var hints = 0
   while program.wait_for_exit(1s) is none {
     program.type_text("hint\n")
@@ -400,8 +408,8 @@ test "retry finds the latest winnable position, in a game that was lost and rega
 test "a hint gives a sure bite that the search misses, and retry leaves that game alone"
     with scenarios {
   with_program(() => {
-    typed = "e2 f2\nf1 e1\ne2 e1\n" + "e3 f3\n".repeat(3) + "e3 e4\n".repeat(2) + "e4 e3\n"
-    played = typed.lines() + ["hint", "retry", "c4 c3", "hint", "b3 c3"]
+    typed = ["e2 f2", "f1 e1", "e2 e1"] + times(3, "e3 f3") + times(2, "e3 e4") + ["e4 e3"]
+    played = typed + ["hint", "retry", "c4 c3", "hint", "b3 c3"]
     shown = answers_to("--side mouse --level hard", played, seed: 43)
     expect shown[8].ends_with("with 2 turns left before dawn.\n")
     expect shown[9] == "Try: c4 c3\n" and shown[10] == "The hints can still win from here.\n"
@@ -424,9 +432,9 @@ test "the computer mouse bites from the end of a cord that leaves no mend to hol
 test "of several sure bites, the computer mouse takes the first in alphabetical order"
     with scenarios {
   with_program(() => {
-    typed = "a5-b5 e4-f4\n".repeat(2)
-      + "pass\nc3-d3 b2-c2\npass\nc3-d3 c4-c5\nd3-e3 b1-c1\nd3-e3 b3-b4\nd3-e3 b2-c2\n"
-    shown = answers_to("--side hunter --level hard", typed.lines(), seed: 92)
+    typed = times(2, "a5-b5 e4-f4")
+      + ["pass", "c3-d3 b2-c2", "pass", "c3-d3 c4-c5", "d3-e3 b1-c1", "d3-e3 b3-b4", "d3-e3 b2-c2"]
+    shown = answers_to("--side hunter --level hard", typed, seed: 92)
     expect shown[8].contains("\nThe mouse, at a1, gnaws a1-b1 down to 1.\n")
   })
 }
@@ -448,8 +456,8 @@ test "a mouse that's cut off is told so on every turn, until it goes back" with 
 
 test "a mouse can be cut off on a stake, or on the lion" with scenarios {
   (typed, last) = each(
-    ("run e2\nrun f1\n" + "g1 f1\n".repeat(3) + "g1 g2\n".repeat(3), "g1, with 8"),
-    (["c3", "d2", "d4", "e3"].map(far => "d3 {far}\n".repeat(3)).join(""), "d3, with 4"),
+    (["run e2", "run f1"] + times(3, "g1 f1") + times(3, "g1 g2"), "g1, with 8"),
+    (times(3, "d3 c3") + times(3, "d3 d2") + times(3, "d3 d4") + times(3, "d3 e3"), "d3, with 4"),
   )
 
   with_program(() => {
@@ -500,7 +508,7 @@ test "after a loss, other lines only get the question again, and retry can win" 
 test "a mouse that waits all night is taken back to its last chance" with scenarios {
   set_time_limit(120s)
   with_program(() => {
-    played = List.filled(19, "pass"[..]) + ["retry", "moves"]
+    played = times(19, "pass") + ["retry", "moves"]
     shown = answers_to("--side mouse --level easy", played, seed: 7)
     expect shown[18].contains("Dawn breaks.") and shown[18].ends_with(lost_on("4, pass", "b3 c3"))
     expect shown[19] == "Taken back: pass\n".repeat(16) + position_in(shown[2])
@@ -513,7 +521,7 @@ test "the turning point is found afresh for a second loss" with scenarios {
   set_time_limit(120s)
   with_program(() => {
     lost = ["pass", "pass", "c3-d3 f1-g1", "c3-d3 b2-c2", "d3-e3 a5-b5", "d3-e3 a3-b3"]
-    other = List.filled(6, "pass"[..])
+    other = times(6, "pass")
     options = "--side hunter --level easy"
     alone = answers_to(options, other, seed: 72)
     again = answers_to(options, lost[..] + ["undo 6"] + other, seed: 72)
@@ -526,7 +534,8 @@ test "the turning point is found afresh for a second loss" with scenarios {
 test "quitting after a loss, or the end of the input, prints nothing more" with scenarios {
   set_time_limit(120s)
   with_program(() => {
-    typed = "pass\npass\na1-b1 a1-a2\n" + each("", "quit\nmoves\n", "q\nmoves\n")
+    lost: List<Str> = ["pass", "pass", "a1-b1 a1-a2"]
+    typed = each(lost, lost + ["quit", "moves"], lost + ["q", "moves"])
     expect play("--side hunter --level easy", typed, seed: 40)
       .ends_with("{lost_on("1, pass", "c3-d3 f2-f3")}Type retry, undo, moves or quit:\n")
   })
@@ -543,11 +552,11 @@ test "a wrong option is refused" with scenarios {
 test "--turns sets the night of the seed's own net, and retry counts by it" with scenarios {
   set_time_limit(120s)
   with_program(() => {
-    normal = play("--side mouse", "", seed: 5)
+    normal = play("--side mouse", [], seed: 5)
     expect normal.contains("\nThis game is --seed 5 --side mouse --level normal\n")
     expect normal.contains("has 25 strands, and the lion's strength is 22.\n")
     expect normal.contains("The mouse is at d3, with 13 turns left")
-    expect play("--side mouse --turns 12", "", seed: 5)
+    expect play("--side mouse --turns 12", [], seed: 5)
       == normal.replace("--level normal", "--turns 12").replace("13 turns left", "12 turns left")
 
     played = ["e3 e4", "e4 f4", "c4 c5", "retry"]
@@ -562,7 +571,7 @@ test "dawn, the turning point and undo all count by --turns" with scenarios {
   set_time_limit(120s)
   with_program(() => {
     options = "--side mouse --turns 15"
-    shown = answers_to(options, List.filled(15, "pass"[..]) + ["undo 15"], seed: 5)
+    shown = answers_to(options, times(15, "pass") + ["undo 15"], seed: 5)
     expect shown[13].ends_with("with 1 turn left before dawn.\n")
     expect shown[14].contains("Dawn breaks.") and shown[14].ends_with(lost_on("5, pass", "e4 e3"))
     expect shown[15] == "Taken back: pass\n".repeat(15) + opening_position(options, seed: 5)
@@ -573,7 +582,7 @@ test "dawn, the turning point and undo all count by --turns" with scenarios {
 test "a player who's asked for a side can have the longest night" with scenarios {
   set_time_limit(120s)
   with_program(() => {
-    output = play("--turns 25", "mouse\nhint\n", seed: 5)
+    output = play("--turns 25", ["mouse", "hint"], seed: 5)
     expect output.starts_with("{story.title}\nWill you be") and output.count(story.title) == 1
     expect output.contains("\nThis game is --seed 5 --side mouse --turns 25\n")
     expect output.contains("with 25 turns left") and output.contains("\nTry: e3 e4\n")
@@ -583,14 +592,14 @@ test "a player who's asked for a side can have the longest night" with scenarios
 
 test "a hunter can have a short night, of which the mouse's opening is one turn" with scenarios {
   with_program(() => {
-    output = play("--side hunter --turns 3", "pass\npass\n", seed: 40)
+    output = play("--side hunter --turns 3", ["pass", "pass"], seed: 40)
     expect output.contains("--turns 3\nThe mouse, at e2, gnaws")
     expect position_in(output).ends_with("with 2 turns left before dawn.\n")
     expect answers_to("--side hunter --turns 3", ["moves"], seed: 40)[0] == "1. e2 f2\n"
     expect output.count("The mouse, at") == 3 and output.contains("Dawn breaks.")
     expect output.ends_with("has 22 strands, and the lion's strength is 22.\nYou win.\n")
 
-    shortest = play("--side hunter --turns 2", "pass\n", seed: 40)
+    shortest = play("--side hunter --turns 2", ["pass"], seed: 40)
     expect shortest.count("The mouse, at") == 2 and shortest.ends_with("You win.\n")
   })
 }
