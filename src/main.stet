@@ -34,7 +34,7 @@ fn Options.night(self) -> Night {
 // How a turn ended.
 type Action = moved(Move) | went_back | quit
 
-fn main() -> u8 {
+pub fn main() -> u8 {
   options = cli.read<Options>("mouse-net") catch e {
     if e.name != "--turns" { return cli.report(e) }
 
