@@ -1,4 +1,5 @@
 import random { Rng }
+import ./samples { is_won_by_hints }
 
 // The slow model: a game is nothing but its start and the player's moves, replayed.
 data Replay { game: Game, moves: List<Move> }
@@ -17,11 +18,6 @@ fn replay(start: Game, player: Side, made: [Move]) -> Replay {
   }
 
   Replay { game, moves }
-}
-
-fn is_won_by_hints(take game: Game, player: Side) -> Bool {
-  while game.outcome() is none { game.play(opponent.choose_move(game.board, game.turn)) }
-  game.board.is_lion_free() == (player == :mouse)
 }
 
 fn History.await_player(edit self) {

@@ -1,15 +1,10 @@
-import random
 import ./command
 import ./game { Game }
-import ./samples { cheapest_cut_by_columns, cord, even_net, knot, ragged_net, reach_by_spreading }
+import ./samples {
+  cheapest_cut_by_columns, cord, even_net, knot, ragged_net, reach_by_spreading, woven,
+}
 import ./seam
 import ./setup
-import ./weave
-
-fn woven(seed: u64) -> Board {
-  var rng = random.new(seed)
-  weave.new_board(edit rng)
-}
 
 test "the mouse runs to the one cord that frees the lion" {
   var sample = even_net(4)

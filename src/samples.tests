@@ -1,7 +1,11 @@
 // Nets and slow models for the tests to share.
 import random
+import ./board { Board }
+import ./game { Game, Side }
 import ./grid { Cord, Knot }
 import ./net { Net, Strands }
+import ./opponent
+import ./weave
 
 pub fn knot(name: Str) -> Knot { grid.knot_named(name) else panic("no knot is called {name}") }
 
@@ -22,6 +26,22 @@ pub fn ragged_net(seed: u32) -> Net {
   var rng = random.new(seed), sample = even_net(0)
   for edit strands in sample.strands { strands = rng.between(0, 4) }
   sample
+}
+
+// The first net that the seed weaves, whether or not it would make a close game.
+pub fn woven(seed: u64) -> Board {
+  var rng = random.new(seed)
+  weave.new_board(edit rng)
+}
+
+// The program's own way of following the hints is checked against this, so keep the two apart.
+pub fn played_out(take game: Game) -> Game {
+  while game.outcome() is none { game.play(opponent.choose_move(game.board, game.turn)) }
+  game
+}
+
+pub fn is_won_by_hints(game: Game, player: Side) -> Bool {
+  played_out(game).board.is_lion_free() == (player == :mouse)
 }
 
 // Says of each knot whether the mouse can get there, by spreading along every cord that many times.

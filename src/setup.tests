@@ -1,16 +1,12 @@
 import ./game { Outcome }
 import ./picture
-
-fn outcome_of_computer_play(take game: Game) -> Outcome? {
-  while game.outcome() is none { _ = opponent.take_turn(edit game) }
-  game.outcome()
-}
+import ./samples { played_out }
 
 test "a player who moves as the computer would wins the hardest game, on either side" {
   set_time_limit(120s)
   seed = each(u64(0), u64(7), u64.max_value())
-  expect outcome_of_computer_play(new_game(seed, :mouse, :level(:hard))) == :escaped
-  expect outcome_of_computer_play(new_game(seed, :hunter, :level(:hard))) == :held
+  expect played_out(new_game(seed, :mouse, :level(:hard))).outcome() == :escaped
+  expect played_out(new_game(seed, :hunter, :level(:hard))).outcome() == :held
 }
 
 test "the side and the level move the dawn, and leave the net alone" {
@@ -29,7 +25,7 @@ test "a night that's chosen is given just when the hints win it, and on the same
   set_time_limit(120s)
   turns = each(2, 10, 11, 25)
   game = Game.new(new_game(5, :mouse, :level(:hard)).board, turns)
-  if outcome_of_computer_play(game) == :escaped {
+  if played_out(game).outcome() == :escaped {
     expect new_game(5, :mouse, :turns(turns)) == game
     expect new_game(5, :hunter, :turns(turns)) fails Unwinnable {
       seed: 5,

@@ -6,6 +6,7 @@ import ../command
 import ../game { Game, Side }
 import ../grid { cord_count, knot_count }
 import ../opponent
+import ../samples { is_won_by_hints }
 import ../setup { Level }
 import ../story
 import ./program { play, with_program }
@@ -19,11 +20,6 @@ fn random_move(side: Side, edit rng: Rng) -> Move {
     1 => :gnaw(grid.ends(cord).first, cord)
     else => :gnaw(grid.ends(cord).second, cord)
   }
-}
-
-fn is_won_by_hints(take game: Game, player: Side) -> Bool {
-  while game.outcome() is none { game.play(opponent.choose_move(game.board, game.turn)) }
-  game.board.is_lion_free() == (player == :mouse)
 }
 
 // `made` has each of the player's moves, with the game that they made it in.
