@@ -65,7 +65,7 @@ test "retry rescues a stranded mouse, and leaves a winnable game alone" with sce
     expect shown[6] == "Taken back: d5 d4\n{position_in(shown[3])}"
     expect shown[6].ends_with("The mouse is at d3, with 9 turns left before dawn.\n")
     expect shown[7] == "Try: e3 e4\n"
-    expect hints_to_win_after("--side mouse", played, seed: 5) == 7
+    expect hints_to_win_after("--side mouse", played, seed: 5).size == 7
   })
 }
 
@@ -97,7 +97,9 @@ test "a hunter who frees the lion can list his moves, undo one and retry" with s
     expect shown[5].ends_with("The mouse is at f3, with 4 turns left before dawn.\n")
     expect shown[6] == "Taken back: pass\nTaken back: pass\n{opening_position(options, seed: 40)}"
     expect shown[6].ends_with("The mouse is at e2, with 6 turns left before dawn.\n")
-    expect hints_to_win_after(options, played, seed: 40) == 6  // One for each turn that is left.
+
+    // One for each turn that is left.
+    expect hints_to_win_after(options, played, seed: 40).size == 6
   })
 }
 

@@ -42,7 +42,7 @@ test "a player who's asked for a side can have the longest night" with scenarios
     expect output.starts_with("{story.title}\nWill you be") and output.count(story.title) == 1
     expect output.contains("\nThis game is --seed 5 --side mouse --turns 25\n")
     expect output.contains("with 25 turns left") and output.contains("\nTry: e3 e4\n")
-    expect hints_to_win_after("--turns 25", ["mouse"], seed: 5) == 11
+    expect hints_to_win_after("--turns 25", ["mouse"], seed: 5).size == 11
   })
 }
 

@@ -73,6 +73,19 @@ test "with no side, or with another mistake, the range that's given is 2 to 25" 
   })
 }
 
+test "an empty --turns= is refused with the range for the side" with scenarios {
+  with_program(() => {
+    expect refusal_of("--side mouse --turns=") == told_whole_number("10 to 25 for the mouse")
+  })
+}
+
+test "a wrong side is reported before a wrong --turns" with scenarios {
+  with_program(() => {
+    expect refusal_of("--turns 26 --side lion")
+      == "mouse-net: --side has to be one of mouse, hunter (see --help)\n"
+  })
+}
+
 test "a --turns that comes with a level is refused" with scenarios {
   with_program(() => {
     for both in ["--turns 12 --level easy", "--level normal --turns 12"] {
@@ -89,8 +102,8 @@ test "a night that the hints would lose is refused, with the range that they'd w
       == told_range("11 to 25 for the mouse on seed 5")
     expect refusal_of("--seed 5 --side hunter --turns 11")
       == told_range("2 to 10 for the hunter on seed 5")
-    expect hints_to_win_after("--side mouse --turns 11", [], seed: 5) == 11
-    expect hints_to_win_after("--side hunter --turns 10", [], seed: 5) == 9
+    expect hints_to_win_after("--side mouse --turns 11", [], seed: 5).size == 11
+    expect hints_to_win_after("--side hunter --turns 10", [], seed: 5).size == 9
 
     asked = run_command("--seed 5 --turns 25", input: "hunter\npass\n")
     expect asked.exit_code == 2 and asked.stdout.ends_with("the mouse or the hunter?\n")
@@ -102,6 +115,14 @@ test "with no seed, a night is refused if no net would suit it" with scenarios {
   with_program(() => {
     expect refusal_of("--side mouse --turns 9") == told_range("10 to 25 for the mouse")
     expect refusal_of("--side hunter --turns 14") == told_range("2 to 13 for the hunter")
+  })
+}
+
+test "with no side and no seed, a night is refused once the side is known" with scenarios {
+  with_program(() => {
+    asked = run_command("--turns 9", input: "mouse\n")
+    expect asked.stdout == "THE MOUSE AND THE NET\nWill you be the mouse or the hunter?\n"
+    expect asked.exit_code == 2 and asked.stderr == told_range("10 to 25 for the mouse")
   })
 }
 

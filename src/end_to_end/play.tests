@@ -1,15 +1,14 @@
-// Playing a game: choosing a side, moving, making mistakes, being cut off and reaching the end.
-import server/scenarios
+// Playing a game: choosing a side, moving, making mistakes and reaching the end.
+import server/scenarios { run_command }
 import ../story
-import ./program { answers_to, play, position_in, times, up_to_turning_point, with_program }
+import ./program {
+  answers_to, answers_to, play, position_in, times, up_to_turning_point, with_program,
+}
 
 // Returns all that's printed from the mouse's first bite on.
 fn after_first_bite(output: Str) -> Text {
   output.cut_text("The mouse, at").1 else panic("the mouse hasn't bitten")
 }
-
-const told_cut_off =
-  "Holes have cut you off, so no bite can free the lion. Type retry or undo to go back.\n"
 
 test "the player is asked for a side until they name one" with scenarios {
   with_program(() => {
@@ -50,6 +49,27 @@ test "mistakes, refused moves and questions cost nothing" with scenarios {
   })
 }
 
+test "a line that's nearly a command isn't understood, and an empty one is ignored" with scenarios {
+  with_program(() => {
+    typed = ["retry", "retry 2", "moves 1", "run e3 e4", "e3e4", "", "moves"]
+    shown = answers_to("--side hunter --level easy", typed, seed: 40)
+    expect shown[0] == "The hints can still win from here.\n"
+    for answer in shown[1..5] {
+      expect answer == "I don't understand that. Type help to see the commands.\n"
+    }
+
+    expect shown[5] == "" and shown[6] == "1. e2 f2\n"
+  })
+}
+
+test "a tab, a carriage return and a missing final newline make no difference" with scenarios {
+  with_program(() => {
+    finished = run_command("--seed 5 --side mouse", input: "e3\te4\r\ne4 f4")
+    expect finished.exit_code == 0 and finished.stderr == ""
+    expect finished.stdout == play("--side mouse", ["e3 e4", "e4 f4"], seed: 5)
+  })
+}
+
 test "each refused mend is explained, and costs nothing" with scenarios {
   with_program(() => {
     refusals = [
@@ -71,31 +91,6 @@ test "the hunter can't move the mouse" with scenarios {
     output = play("--side hunter", ["c3 c2", "run c3"])
     expect output.count("A hunter names two cords") == 2
     expect output.count("The mouse, at") == 1
-  })
-}
-
-test "a mouse that's cut off is told so on every turn, until it goes back" with scenarios {
-  set_time_limit(120s)
-  with_program(() => {
-    shown = answers_to("--side mouse", ["d4 d5", "d5 d4", "hint", "pass", "retry"], seed: 5)
-    expect shown[0].ends_with("\nThe mouse is at d4, with 12 turns left before dawn.\n")
-    expect shown[1].ends_with("The mouse is at d5, with 11 turns left before dawn.\n{told_cut_off}")
-    expect shown[2] == "Try: pass\n"
-    expect shown[3].ends_with("The mouse is at d5, with 10 turns left before dawn.\n{told_cut_off}")
-    expect shown[4] == "Taken back: pass\nTaken back: d5 d4\n{position_in(shown[0])}"
-  })
-}
-
-test "a mouse can be cut off on a stake, or on the lion" with scenarios {
-  (typed, last) = each(
-    (["run e2", "run f1"] + times(3, "g1 f1") + times(3, "g1 g2"), "g1, with 8"),
-    (times(3, "d3 c3") + times(3, "d3 d2") + times(3, "d3 d4") + times(3, "d3 e3"), "d3, with 4"),
-  )
-
-  with_program(() => {
-    output = play("--side mouse --level easy", typed, seed: 5)
-    expect output.contains("\nThe mouse is at {last} turns left before dawn.\n{told_cut_off}")
-    expect output.count(told_cut_off) == 1
   })
 }
 

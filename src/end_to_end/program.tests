@@ -26,17 +26,18 @@ pub fn answers_to(options: Str, lines: [Str], seed: u64) -> List<Text> {
 }
 
 // Types the lines, and then asks for each hint and plays it. The input is never closed, so the
-// program has to end by itself. Returns how many hints that took.
-pub fn hints_to_win_after(options: Str, lines: [Str], seed: u64) -> Int {
+// program has to end by itself. Returns the hints that it took.
+pub fn hints_to_win_after(options: Str, lines: [Str], seed: u64) -> List<Text> {
   program = start_command("--seed {seed} {options}")
   program.type_text(as_input(lines))
-  var hints = 0
+  var hints = List<Text>()
   while program.wait_for_exit(1s) is none {
     program.type_text("hint\n")
     expect program.wait_for_exit(1s) is none
     [.., tried, _] = program.stdout().lines()[..] else panic("nothing was printed")
-    program.type_text("{tried.strip_prefix("Try: ") else panic("no hint was given")}\n")
-    hints += 1
+    hint = tried.strip_prefix("Try: ") else panic("no hint was given")
+    program.type_text("{hint}\n")
+    hints.push(hint)
   }
 
   expect program.exit_code() == 0 and program.stdout().ends_with("\nYou win.\n")
