@@ -3,6 +3,8 @@ import ./grid { Cord, Knot }
 import ./net { Cut, Net, Role, cut_cost, frees_lion, max_strands, strands_broken }
 import ./seam
 
+part cut_off
+
 pub data Board { net: Net, strength: Int, mouse: Knot }
 
 pub type Move =
@@ -71,31 +73,6 @@ fn Board.is_tied(self, one: Knot, other: Knot) -> Bool {
   claim (result or one == other) == @can_step(one, other)
 
   grid.cord_between(one, other) is some(cord) and @net.strands[cord] > 0
-}
-
-// Holes part the mouse from the lion or from every stake, so none of its bites can matter again.
-pub fn Board.is_marooned(self) -> Bool {
-  claim result == any scrap: Cut { @is_stranded_on(scrap) }
-
-  // If the mouse pulled at a net with no stakes, it would take just the knots that it can get to.
-  var unstaked = Net { ..@net, roles: [:plain; grid.knot_count] }
-  unstaked.roles[@mouse] = :lion
-  roamed = seam.weakest(unstaked).cut
-
-  // Taking the whole net breaks nothing, so neither does the weakest seam.
-  spec whole: Cut = [true; grid.knot_count]
-  prove cut_cost(@net, whole) == 0
-  not (@has_role(roamed, :lion) and @has_role(roamed, :stake))
-}
-
-fn Board.has_role(self, scrap: Cut, role: Role) -> Bool {
-  claim result == any knot: Knot { scrap[knot] and @net.roles[knot] == role }
-
-  for knot, is_in_scrap in scrap {
-    if is_in_scrap and @net.roles[knot] == role { return true }
-  }
-
-  false
 }
 
 pub fn Board.refusal(self, move: Move) -> Refusal? {
@@ -174,69 +151,6 @@ pub fn Board.after(self, move: Move) -> Board {
   }
 
   next
-}
-
-// No bite of a marooned mouse frees the lion.
-pub proof fn Board.marooned_bite_is_harmless(self, at: Knot, bitten: Cord) {
-  require @is_marooned(), not @is_lion_free()
-  claim if @is_legal(:gnaw(at, bitten)) { not @after(:gnaw(at, bitten)).is_lion_free() }
-
-  if not @is_legal(:gnaw(at, bitten)) { return }
-  spec thinned = @after(:gnaw(at, bitten)).net
-  spec torn = seam.weakest(thinned).cut
-  prove every scrap: Cut {
-    if @is_stranded_on(scrap) { cut_cost(thinned, torn) >= @strength }
-  } by {
-    // The whole scrap can go with the lion or with the stakes, and then the bite is on no seam.
-    spec around = with_scrap(torn, scrap, @has_role(scrap, :lion))
-    prove every cord: Cord { strands_broken(@net, scrap, cord) == 0 } by {
-      net.no_cord_costs_more_than_its_cut(@net, scrap, cord)
-    }
-
-    prove scrap[at]
-    prove frees_lion(@net.roles, around)
-    sum_le(
-      range_list(0, grid.cord_count),
-      cord => strands_broken(@net, around, cord),
-      cord => strands_broken(thinned, torn, cord),
-    )
-  }
-}
-
-// Whatever either side does, a marooned mouse stays marooned.
-pub proof fn Board.marooning_lasts(self, move: Move) {
-  require @is_marooned(), @is_legal(move)
-  claim @after(move).is_marooned()
-
-  spec next = @after(move)
-  prove every scrap: Cut {
-    if @is_stranded_on(scrap) { next.is_stranded_on(scrap) }
-  } by {
-    prove every cord: Cord { strands_broken(@net, scrap, cord) == 0 } by {
-      net.no_cord_costs_more_than_its_cut(@net, scrap, cord)
-    }
-
-    prove scrap[next.mouse]
-  }
-}
-
-spec fn Board.is_stranded_on(self, scrap: Cut) -> Bool {
-  scrap[@mouse]
-    and cut_cost(@net, scrap) == 0
-    and not (@has_role(scrap, :lion) and @has_role(scrap, :stake))
-}
-
-spec fn with_scrap(cut: Cut, scrap: Cut, goes_with_lion: Bool) -> Cut {
-  claim every knot: Knot {
-    result[knot] == if scrap[knot] { goes_with_lion } else { cut[knot] }
-  }
-
-  var moved = cut
-  for knot in 0..grid.knot_count {
-    if scrap[knot] { moved[knot] = goes_with_lion }
-  }
-
-  moved
 }
 
 pub proof fn Board.bite_weakens_seams_by_one(self, at: Knot, bitten: Cord) {

@@ -46,20 +46,6 @@ test "from every knot, the mouse can run and gnaw just where the slow model says
   }
 }
 
-test "a mouse that gnaws through its last cord is stranded" {
-  board = Board { ..sample_board([("a1-a2", 0), ("a1-b1", 1)]), mouse: knot("c1") }
-  stranded = board.after(:gnaw(knot("a1"), cord("a1-b1")))
-  for spot in 0..grid.knot_count { expect stranded.is_in_reach(spot) == (spot == knot("a1")) }
-}
-
-test "the mouse is marooned once holes part it from the lion, or from every stake" {
-  corner = Board { ..sample_board([("a1-a2", 0), ("a1-b1", 1)]), mouse: knot("c1") }
-  expect not corner.is_marooned()
-  expect corner.after(:gnaw(knot("a1"), cord("a1-b1"))).is_marooned()
-  expect not corner.after(:gnaw(knot("b1"), cord("a1-b1"))).is_marooned()
-  expect sample_board([("c3-d3", 0), ("d3-e3", 0), ("d2-d3", 0), ("d3-d4", 0)]).is_marooned()
-}
-
 test "a bite moves the mouse and thins the cord" {
   bitten = sample_board().after(:gnaw(knot("c2"), cord("b2-c2")))
   expect bitten == Board { ..sample_board([("b2-c2", 1)]), mouse: knot("c2") }

@@ -79,15 +79,15 @@ pub fn choose_move(board: Board, side: Side) -> Move {
   }
 
   // It only leaves its usual move if that's neither, and then for the first sure bite.
-  claim if side == :mouse and result != avoid_marooning(board, plan(board, side)) {
-    not is_freeing(board, avoid_marooning(board, plan(board, side)))
-      and not is_sure(board, avoid_marooning(board, plan(board, side)))
+  claim if side == :mouse and result != avoid_cutting_off(board, plan(board, side)) {
+    not is_freeing(board, avoid_cutting_off(board, plan(board, side)))
+      and not is_sure(board, avoid_cutting_off(board, plan(board, side)))
       and is_first_sure(board, result)
   }
 
-  // The mouse never throws the game away by stranding itself where no bite matters.
-  claim if side == :mouse and board.after(result).is_marooned() {
-    board.is_marooned() or is_freeing(board, result)
+  // The mouse never throws the game away by cutting itself off where no bite matters.
+  claim if side == :mouse and board.after(result).is_cut_off() {
+    board.is_cut_off() or is_freeing(board, result)
   }
 
   // If any move of the hunter's holds, he makes one that does.
@@ -108,10 +108,10 @@ pub fn choose_move(board: Board, side: Side) -> Move {
   }
 
   // It weighs only a few bites too, so it can miss those that are sure.
-  usual = avoid_marooning(board, planned)
+  usual = avoid_cutting_off(board, planned)
   if is_freeing(board, usual) or is_sure_bite(board, usual) { return usual }
   sure = first_sure_bite(board) else return usual
-  proof sure_bite_never_maroons(board, sure)
+  proof sure_bite_never_cuts_off(board, sure)
   sure
 }
 
@@ -121,18 +121,18 @@ fn plan(board: Board, side: Side) -> Move {
   search(board, side, plies, -F64.infinity(), F64.infinity()).move
 }
 
-// The search doesn't see that a marooned mouse has lost.
-fn avoid_marooning(board: Board, planned: Move) -> Move {
+// The search doesn't see that a mouse that's cut off has lost.
+fn avoid_cutting_off(board: Board, planned: Move) -> Move {
   proved require board.refusal(planned) is none
 
-  if not maroons(board, planned) { return planned }
-  mouse_choices(board).first_where(choice => not maroons(board, choice.move))?.move else :pass
+  if not cuts_off(board, planned) { return planned }
+  mouse_choices(board).first_where(choice => not cuts_off(board, choice.move))?.move else :pass
 }
 
-fn maroons(board: Board, move: Move) -> Bool {
+fn cuts_off(board: Board, move: Move) -> Bool {
   proved require board.refusal(move) is none
 
-  board.after(move).is_marooned() and not board.is_marooned() and not is_freeing(board, move)
+  board.after(move).is_cut_off() and not board.is_cut_off() and not is_freeing(board, move)
 }
 
 // The move is legal, and if it's the hunter's, it doesn't let a held lion go.
@@ -282,15 +282,15 @@ spec fn is_first_sure(board: Board, first: Move) -> Bool {
   }
 }
 
-// If the mouse were marooned, the hunter could hold by passing.
-proof fn sure_bite_never_maroons(board: Board, bite: Move) {
+// If the mouse were cut off, the hunter could hold by passing.
+proof fn sure_bite_never_cuts_off(board: Board, bite: Move) {
   require is_sure(board, bite)
-  claim not board.after(bite).is_marooned()
+  claim not board.after(bite).is_cut_off()
 
   spec next = board.after(bite)
-  if not next.is_marooned() { return }
+  if not next.is_cut_off() { return }
   prove every at: Knot, cord: Cord { not is_freeing(next, :gnaw(at, cord)) } by {
-    next.marooned_bite_is_harmless(at, cord)
+    next.cut_off_bite_is_harmless(at, cord)
   }
 
   prove holds(next, :pass)

@@ -198,7 +198,7 @@ test "the mouse keeps its usual move, unless the slow model finds that only othe
   // The search seldom misses a sure bite, and the last two seeds were picked because it does.
   for seed in [13, 87, 145] {
     for board in boards_under_threat(u64(seed), :mouse) {
-      usual = avoid_marooning(board, plan(board, :mouse))
+      usual = avoid_cutting_off(board, plan(board, :mouse))
       chosen = choose_move(board, :mouse)
       if is_freeing(board, usual) {
         expect chosen == usual

@@ -58,7 +58,7 @@ test "a hunter who does nothing loses even the easiest game" {
 }
 
 // In this net, the third bite that scores best is of the only cord that leads back to the lion.
-test "the mouse doesn't hand an idle hunter the game by marooning itself" {
+test "the mouse doesn't hand an idle hunter the game by cutting itself off" {
   set_time_limit(120s)
   expect outcome_for_idle_hunter(new_game(8301, :hunter, :level(each(Level.all)))) == :escaped
 }

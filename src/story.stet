@@ -12,7 +12,7 @@ pub const title = "THE MOUSE AND THE NET"
 pub const still_winnable = "The hints can still win from here."
 pub const prompt_after_loss = "Type retry, undo, moves or quit:"
 
-const cut_off =
+const cut_off_warning =
   "Holes have cut you off, so no bite can free the lion. Type retry or undo to go back."
 
 pub fn unusable_turns(offer: Unwinnable?) -> Text {
@@ -77,10 +77,10 @@ pub table prompt(player: Side) -> Str {
 }
 
 pub fn position(game: Game) -> Text {
-  claim result.ends_with(cut_off) == game.board.is_marooned()
+  claim result.ends_with(cut_off_warning) == game.board.is_cut_off()
 
   turns = game.mouse_turns_left.with_noun("turn", "turns")
-  warning = if game.board.is_marooned() { "\n{cut_off}" } else { "" }
+  warning = if game.board.is_cut_off() { "\n{cut_off_warning}" } else { "" }
   """
     {picture.of_board(game.board)}
 

@@ -55,7 +55,7 @@ test "a hunter can't take back the mouse's opening move" with scenarios {
   })
 }
 
-test "retry rescues a stranded mouse, and leaves a winnable game alone" with scenarios {
+test "retry rescues a mouse that's cut off, and leaves a winnable game alone" with scenarios {
   set_time_limit(120s)
   with_program(() => {
     played = ["e3 e4", "e4 f4", "c4 c5", "d3 d4", "retry", "d5 d4", "retry", "hint"]
