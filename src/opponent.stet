@@ -1,28 +1,13 @@
-// The computer player: an alpha-beta search over each side's most promising moves.
+// The computer player, which also gives the hints.
 //
 // It doesn't look at the clock. The mouse tries to free the lion early and the hunter to hold him
 // late, so a game goes the same way whenever dawn is due.
 import ./board { Board, Move }
-import ./estimate
 import ./game { Game, Side, may_make }
-import ./grid { Cord, Knot, cord_count, knot_count }
-import ./net { Cut, Net, cut_cost, frees_lion, max_strands }
+import ./grid { Cord, Knot, knot_count }
+import ./opponent/freeing { freeing_bite, is_freeing }
+import ./opponent/search { is_sensible }
 import ./seam
-
-// Both searches end on a move by the mouse, so that they see the bite that follows a mend.
-const mouse_plies = 3
-const hunter_plies = 4
-
-const bites_searched = 8
-const mends_searched = 5
-const cords_to_thicken = 4
-const cords_to_borrow = 2
-
-// This outweighs the soundness of any net.
-const escape_score = 1000.0
-
-// A higher score is better for the side that makes the move.
-data Choice { move: Move, score: F64 }
 
 // Plays for whichever side is to move, and returns the move.
 pub fn take_turn(edit game: Game) -> Move {
@@ -79,9 +64,9 @@ pub fn choose_move(board: Board, side: Side) -> Move {
   }
 
   // It only leaves its usual move if that's neither, and then for the first sure bite.
-  claim if side == :mouse and result != avoid_cutting_off(board, plan(board, side)) {
-    not is_freeing(board, avoid_cutting_off(board, plan(board, side)))
-      and not is_sure(board, avoid_cutting_off(board, plan(board, side)))
+  claim if side == :mouse and result != avoid_cutting_off(board, search.plan(board, side)) {
+    not is_freeing(board, avoid_cutting_off(board, search.plan(board, side)))
+      and not is_sure(board, avoid_cutting_off(board, search.plan(board, side)))
       and is_first_sure(board, result)
   }
 
@@ -96,11 +81,11 @@ pub fn choose_move(board: Board, side: Side) -> Move {
   }
 
   // He only leaves the search's move if it doesn't hold, and then for the strongest that does.
-  claim if side == :hunter and result != plan(board, side) {
-    not holds(board, plan(board, side)) and is_best_holding(board, result)
+  claim if side == :hunter and result != search.plan(board, side) {
+    not holds(board, search.plan(board, side)) and is_best_holding(board, result)
   }
 
-  planned = plan(board, side)
+  planned = search.plan(board, side)
   if side == :hunter {
     // The search weighs only a few mends, so it can miss those that hold.
     if is_holding(board, planned) { return planned }
@@ -115,41 +100,19 @@ pub fn choose_move(board: Board, side: Side) -> Move {
   sure
 }
 
-fn plan(board: Board, side: Side) -> Move {
-  plies = if side == :mouse { mouse_plies } else { hunter_plies }
-  if side == :mouse and freeing_bite(board) is some(bite) { return bite }
-  search(board, side, plies, -F64.infinity(), F64.infinity()).move
-}
-
 // The search doesn't see that a mouse that's cut off has lost.
 fn avoid_cutting_off(board: Board, planned: Move) -> Move {
   proved require board.refusal(planned) is none
 
   if not cuts_off(board, planned) { return planned }
-  mouse_choices(board).first_where(choice => not cuts_off(board, choice.move))?.move else :pass
+  search.mouse_choices(board).first_where(choice => not cuts_off(board, choice.move))?.move
+    else :pass
 }
 
 fn cuts_off(board: Board, move: Move) -> Bool {
   proved require board.refusal(move) is none
 
   board.after(move).is_cut_off() and not board.is_cut_off() and not is_freeing(board, move)
-}
-
-// The move is legal, and if it's the hunter's, it doesn't let a held lion go.
-pub spec fn is_sensible(board: Board, side: Side, move: Move) -> Bool {
-  may_make(side, move)
-    and board.is_legal(move)
-    and (side == :mouse or board.is_lion_free() or not board.after(move).is_lion_free())
-}
-
-pub fn is_freeing(board: Board, move: Move) -> Bool {
-  // The search and its claims both call this, so they'd agree even if it missed a move.
-  claim result
-    == (board.is_legal(move) and any cut: Cut {
-      frees_lion(board.net.roles, cut) and cut_cost(board.after(move).net, cut) < board.strength
-    })
-
-  board.refusal(move) is none and board.after(move).is_lion_free()
 }
 
 // The hunter may make the move, the lion is still held after it, and no bite then frees him.
@@ -334,137 +297,6 @@ fn can_hold(board: Board) -> Bool {
 
   // Trying every mend is slow, and a pass or one of the most promising mends usually holds.
   is_holding(board, :pass)
-    or hunter_choices(board).any(choice => is_holding(board, choice.move))
+    or search.hunter_choices(board).any(choice => is_holding(board, choice.move))
     or best_holding_move(board) is not none
-}
-
-fn freeing_bite(board: Board) -> Move? {
-  claim if result is some(bite) {
-    bite is :gnaw(_, _) and is_freeing(board, bite)
-  } else {
-    every at: Knot, cord: Cord { not is_freeing(board, :gnaw(at, cord)) }
-  }
-
-  // One bite can't free the lion while every seam has a strand to spare.
-  if seam.weakest(board.net).strands > board.strength {
-    prove every at: Knot, cord: Cord { not is_freeing(board, :gnaw(at, cord)) } by {
-      board.bite_weakens_seams_by_one(at, cord)
-    }
-
-    return none
-  }
-
-  for cord in 0..cord_count {
-    invariant every at: Knot, tried: Cord {
-      tried >= cord or not is_freeing(board, :gnaw(at, tried))
-    }
-
-    for bite in bites_of(cord) {
-      if is_freeing(board, bite) { return bite }
-    }
-  }
-
-  none
-}
-
-fn bites_of(cord: Cord) -> [Move; 2] {
-  [:gnaw(grid.ends(cord).first, cord), :gnaw(grid.ends(cord).second, cord)]
-}
-
-// Scores at or below `floor`, or at or above `ceiling`, are only bounds.
-fn search(board: Board, side: Side, plies: Int, floor: F64, ceiling: F64) -> Choice {
-  proved require plies >= 1
-  claim is_sensible(board, side, result.move)
-
-  if side == :mouse and freeing_bite(board) is some(bite) {
-    return Choice { move: bite, score: escape_score + F64(plies) }  // Sooner is better.
-  }
-
-  choices = if side == :mouse { mouse_choices(board) } else { hunter_choices(board) }
-  if plies == 1 { return choices[0] }
-
-  var best = Choice { move: :pass, score: -F64.infinity() }
-  for choice in choices {
-    next = board.after(choice.move)
-    score = -search(next, side.other(), plies - 1, -ceiling, -max(floor, best.score)).score
-    if score > best.score { best = Choice { move: choice.move, score } }
-    if best.score >= ceiling { break }
-  }
-
-  best
-}
-
-fn mouse_choices(board: Board) -> List<Choice> {
-  claim not result.is_empty()
-  claim every choice in result { is_sensible(board, :mouse, choice.move) }
-
-  var choices = List<Choice>()
-  for cord in 0..cord_count {
-    invariant every choice in choices { is_sensible(board, :mouse, choice.move) }
-
-    for bite in bites_of(cord) {
-      if board.refusal(bite) is none { choices.push(rate(board, :mouse, bite)) }
-    }
-  }
-
-  if choices.is_empty() { choices.push(rate(board, :mouse, :pass)) }
-  best_of(choices, bites_searched)
-}
-
-// There are thousands of mends, so this pairs the cords that most need a strand with those that can
-// best spare one.
-fn hunter_choices(board: Board) -> List<Choice> {
-  claim not result.is_empty()
-  claim every choice in result { is_sensible(board, :hunter, choice.move) }
-
-  needy = best_cords(board.net, 1, cords_to_thicken, cord => board.refusal_to_thicken(cord) is none)
-  spare = best_cords(board.net, -1, cords_to_borrow, cord => board.refusal_to_borrow(cord) is none)
-  var choices: List<Choice> = [rate(board, :hunter, :pass)]
-  for to in needy {
-    invariant every choice in choices { is_sensible(board, :hunter, choice.move) }
-
-    for from in spare {
-      mend: Move = :mend(from, to)
-      if board.refusal(mend) is not none or is_freeing(board, mend) { continue }
-      choices.push(rate(board, :hunter, mend))
-    }
-  }
-
-  best_of(choices, mends_searched)
-}
-
-fn rate(board: Board, side: Side, move: Move) -> Choice {
-  proved require board.refusal(move) is none
-  claim result.move == move
-
-  soundness = estimate.soundness(board.after(move).net)
-  Choice { move, score: if side == :hunter { soundness } else { -soundness } }
-}
-
-// Returns the cords that leave the soundest net when their strands change by that much.
-fn best_cords(net: Net, change: Int, count: Size, is_allowed: fn(Cord) -> Bool) -> List<Cord> {
-  proved require every cord: Cord {
-    if is_allowed(cord) { 0 <= net.strands[cord] + change <= max_strands }
-  }
-
-  var scored = List<(Cord, F64)>()
-  for cord in 0..cord_count {
-    if not is_allowed(cord) { continue }
-    var changed = net
-    changed.strands[cord] += change
-    scored.push((cord, estimate.soundness(changed)))
-  }
-
-  scored.sort_by(((_, score)) => -score)
-  scored.first_items(count).map(((cord, _)) => cord)
-}
-
-fn best_of(take choices: List<Choice>, count: Size) -> List<Choice> {
-  claim every kept in result {
-    any choice in old choices { choice.move == kept.move }
-  }
-
-  choices.sort_by(choice => -choice.score)
-  choices.truncate(count)
-  choices
 }

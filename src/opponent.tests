@@ -1,5 +1,8 @@
 import ./command
 import ./game { Game }
+import ./grid { cord_count }
+import ./net { max_strands }
+import ./opponent/freeing { bites_of }
 import ./samples {
   cheapest_cut_by_columns, cord, even_net, knot, ragged_net, reach_by_spreading, woven,
 }
@@ -137,7 +140,7 @@ test "the hunter keeps his plan, unless it fails and the slow model finds a move
   // Few games have a plan that needs saving, and these seeds were picked for having one.
   for seed in [13, 82, 101, 200, 254, 279, 370] {
     for board in boards_under_threat(u64(seed), :hunter) {
-      planned = plan(board, :hunter)
+      planned = search.plan(board, :hunter)
       chosen = choose_move(board, :hunter)
       if holds_against_every_bite(board, planned) {
         expect chosen == planned
@@ -198,7 +201,7 @@ test "the mouse keeps its usual move, unless the slow model finds that only othe
   // The search seldom misses a sure bite, and the last two seeds were picked because it does.
   for seed in [13, 87, 145] {
     for board in boards_under_threat(u64(seed), :mouse) {
-      usual = avoid_cutting_off(board, plan(board, :mouse))
+      usual = avoid_cutting_off(board, search.plan(board, :mouse))
       chosen = choose_move(board, :mouse)
       if is_freeing(board, usual) {
         expect chosen == usual
@@ -256,7 +259,7 @@ fn total_turns(mouse_looks_ahead: Bool, hunter_looks_ahead: Bool) -> Int {
     total += turns_taken(u64(seed), (board, side) => {
       looks_ahead = if side == :mouse { mouse_looks_ahead } else { hunter_looks_ahead }
       if looks_ahead { return choose_move(board, side) }
-      search(board, side, 1, -F64.infinity(), F64.infinity()).move
+      search.look_ahead(board, side, 1, -F64.infinity(), F64.infinity()).move
     })
   }
 

@@ -1,6 +1,6 @@
 import random
-import ./net { Cut }
-import ./samples { cord, even_net, knot, ragged_net }
+import ../net { Cut }
+import ../samples { cord, even_net, knot, ragged_net }
 
 fn thinned(name: Str) -> Net {
   var sample = even_net(3)

@@ -3,8 +3,8 @@
 // The weakest seam alone is a poor guide, since most moves leave it as it was. So this adds up the
 // risk from every cut, where each strand that would have to break makes a cut five times less
 // likely. A net with many weak seams then scores lower than a net with one.
-import ./grid { Cord, Knot, knot_count, rows }
-import ./net { Net, max_strands }
+import ../grid { Cord, Knot, knot_count, rows }
+import ../net { Net, max_strands }
 
 const odds_per_strand = 0.2
 const odds_by_strands: List<F64> = List.filled_by(max_strands + 1, n => odds_per_strand.powi(n))
