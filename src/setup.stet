@@ -7,6 +7,8 @@ import random
 import ./board { Board, Move }
 import ./game { Game, Outcome, Side }
 import ./opponent
+import ./opponent/holding { holds }
+import ./opponent/sure_bites { is_sure }
 import ./weave
 
 // A net that lasts for fewer turns or more is thrown away.
@@ -200,19 +202,19 @@ pub spec fn hints_win(game: Game, player: Side) -> Bool {
 
 // The hints never lose a game with a sure bite and a turn to follow it, so `retry` leaves it alone.
 pub proof fn hints_keep_a_sure_win(board: Board, bite: Move, turns: Int) {
-  require opponent.is_sure(board, bite), turns >= 2
+  require is_sure(board, bite), turns >= 2
   claim forecast(board, :mouse, turns) != :held
 
   has_move = opponent.choose_move(board, :mouse) returns _
   if not has_move { return }
   bitten = board.after(opponent.choose_move(board, :mouse))
   if bitten.is_lion_free() { return }
-  prove every reply: Move { not opponent.holds(bitten, reply) }
+  prove every reply: Move { not holds(bitten, reply) }
   mouse_wins_if_nothing_holds(bitten, turns - 1)
 }
 
 proof fn mouse_wins_if_nothing_holds(board: Board, turns: Int) {
-  require turns >= 1, every move: Move { not opponent.holds(board, move) }
+  require turns >= 1, every move: Move { not holds(board, move) }
   claim forecast(board, :hunter, turns) != :held
 
   has_move = opponent.choose_move(board, :hunter) returns _
