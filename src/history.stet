@@ -42,7 +42,7 @@ pub fn History.play(edit self, move: Move) {
 pub fn History.reply(edit self) -> Move {
   proved require @game.outcome() is none, @game.turn != @player
 
-  move = opponent.take_turn(edit @game)
+  move = opponent.make_move(edit @game)
   if @turns.is_empty() { @opening = move } else { @turns[@turns.size - 1].reply = move }
   move
 }

@@ -1,5 +1,8 @@
 // The computer player, which also gives the hints.
 //
+// It starts from the move that its search plans. The search weighs only a few moves, so it can miss
+// a bite that's sure or a mend that holds, and each side has rules that overrule it.
+//
 // It doesn't look at the clock. The mouse tries to free the lion early and the hunter to hold him
 // late, so a game goes the same way whenever dawn is due.
 import ./board { Board, Move }
@@ -11,7 +14,7 @@ import ./opponent/search { is_sensible }
 import ./opponent/sure_bites { first_sure_bite, is_first_sure, is_sure, is_sure_bite }
 
 // Plays for whichever side is to move, and returns the move.
-pub fn take_turn(edit game: Game) -> Move {
+pub fn make_move(edit game: Game) -> Move {
   proved require game.outcome() is none
   claim result == choose_move((old game).board, (old game).turn)
   claim game.follows(old game, result)
@@ -50,68 +53,75 @@ pub fn choose_move(board: Board, side: Side) -> Move {
   claim never panics except ["deep recursion"]
   claim is_sensible(board, side, result)
 
+  // All that's claimed below of a side's choice is true of this one.
+  claim result == if side == :mouse { choose_mouse_move(board) } else { choose_hunter_move(board) }
+
+  match side {
+    :mouse => choose_mouse_move(board)
+    :hunter => choose_hunter_move(board)
+  }
+}
+
+fn choose_mouse_move(board: Board) -> Move {
+  claim is_sensible(board, :mouse, result)
+
   // If any bite would free the lion, the mouse takes one that does.
   claim every at: Knot, cord: Cord {
-    if side == :mouse and is_freeing(board, :gnaw(at, cord)) {
-      result is :gnaw(_, _) and is_freeing(board, result)
-    }
+    if is_freeing(board, :gnaw(at, cord)) { result is :gnaw(_, _) and is_freeing(board, result) }
   }
 
   // Failing that, if any bite is sure, it takes one that is.
   claim every at: Knot, cord: Cord {
-    if side == :mouse and is_sure(board, :gnaw(at, cord)) {
-      is_freeing(board, result) or is_sure(board, result)
-    }
+    if is_sure(board, :gnaw(at, cord)) { is_freeing(board, result) or is_sure(board, result) }
   }
 
   // It only leaves its usual move if that's neither, and then for the first sure bite.
-  claim if side == :mouse and result != avoid_cutting_off(board, search.plan(board, side)) {
-    not is_freeing(board, avoid_cutting_off(board, search.plan(board, side)))
-      and not is_sure(board, avoid_cutting_off(board, search.plan(board, side)))
+  spec expected = usual_mouse_move(board)
+  claim if result != expected {
+    not is_freeing(board, expected)
+      and not is_sure(board, expected)
       and is_first_sure(board, result)
   }
 
-  // The mouse never throws the game away by cutting itself off where no bite matters.
-  claim if side == :mouse and board.after(result).is_cut_off() {
-    board.is_cut_off() or is_freeing(board, result)
-  }
+  // The mouse never throws the game away by cutting itself off.
+  claim if board.after(result).is_cut_off() { board.is_cut_off() or is_freeing(board, result) }
 
-  // If any move of the hunter's holds, he makes one that does.
-  claim every move: Move {
-    if side == :hunter and holds(board, move) { holds(board, result) }
-  }
-
-  // He only leaves the search's move if it doesn't hold, and then for the strongest that does.
-  claim if side == :hunter and result != search.plan(board, side) {
-    not holds(board, search.plan(board, side)) and is_best_holding(board, result)
-  }
-
-  planned = search.plan(board, side)
-  if side == :hunter {
-    // The search weighs only a few mends, so it can miss those that hold.
-    if is_holding(board, planned) { return planned }
-    return best_holding_move(board) else planned
-  }
-
-  // It weighs only a few bites too, so it can miss those that are sure.
-  usual = avoid_cutting_off(board, planned)
+  usual = usual_mouse_move(board)
   if is_freeing(board, usual) or is_sure_bite(board, usual) { return usual }
   sure = first_sure_bite(board) else return usual
   proof sure_bites.sure_bite_never_cuts_off(board, sure)
   sure
 }
 
-// The search doesn't see that a mouse that's cut off has lost.
-fn avoid_cutting_off(board: Board, planned: Move) -> Move {
-  proved require board.refusal(planned) is none
-
+// The search doesn't see that a mouse that's cut off has lost, so its move may have to give way.
+fn usual_mouse_move(board: Board) -> Move {
+  planned = search.plan(board, :mouse)
   if not cuts_off(board, planned) { return planned }
-  search.mouse_choices(board).first_where(choice => not cuts_off(board, choice.move))?.move
-    else :pass
+  choices = search.mouse_choices(board)
+  choices.first_where(choice => not cuts_off(board, choice.move))?.move else :pass
 }
 
 fn cuts_off(board: Board, move: Move) -> Bool {
   proved require board.refusal(move) is none
 
   board.after(move).is_cut_off() and not board.is_cut_off() and not is_freeing(board, move)
+}
+
+fn choose_hunter_move(board: Board) -> Move {
+  claim is_sensible(board, :hunter, result)
+
+  // If any move holds, he makes one that does.
+  claim every move: Move {
+    if holds(board, move) { holds(board, result) }
+  }
+
+  // He only leaves the search's move if it doesn't hold, and then for the strongest that does.
+  spec expected = search.plan(board, :hunter)
+  claim if result != expected {
+    not holds(board, expected) and is_best_holding(board, result)
+  }
+
+  planned = search.plan(board, :hunter)
+  if is_holding(board, planned) { return planned }
+  best_holding_move(board) else planned
 }

@@ -71,7 +71,7 @@ test "from every knot, the mouse takes a freeing bite if one is in reach" {
     reached = reach_by_spreading(sample, mouse)
     in_reach = freeing.filter(bite => bite is :gnaw(at, _) and reached[at])
     var game = Game.new(Board { net: sample, strength, mouse }, 1)
-    move = take_turn(edit game)
+    move = make_move(edit game)
     if in_reach.is_empty() {
       expect game.outcome() == :held
     } else {
@@ -95,7 +95,7 @@ fn boards_under_threat(seed: u64, side: Side) -> List<Board> {
 
     if game.turn == :hunter { is_roused = true }
     if is_roused and game.turn == side { boards.push(game.board) }
-    _ = take_turn(edit game)
+    _ = make_move(edit game)
   }
 
   boards
@@ -145,7 +145,7 @@ test "the mouse keeps its usual move, unless the slow model finds that only othe
   // The search seldom misses a sure bite, and the last two seeds were picked because it does.
   for seed in [13, 87, 145] {
     for board in boards_under_threat(u64(seed), :mouse) {
-      usual = avoid_cutting_off(board, search.plan(board, :mouse))
+      usual = usual_mouse_move(board)
       chosen = choose_move(board, :mouse)
       if is_freeing(board, usual) {
         expect chosen == usual
@@ -168,7 +168,7 @@ test "the mouse keeps its usual move, unless the slow model finds that only othe
 
 fn board_after_ten_hints(seed: u64) -> Board {
   var game = setup.new_game(seed, :mouse, :level(:hard))
-  for _ in 0..20 { _ = take_turn(edit game) }
+  for _ in 0..20 { _ = make_move(edit game) }
   game.board
 }
 

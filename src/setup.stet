@@ -153,7 +153,7 @@ fn rehearse(board: Board) -> Int? {
     // The net has held for any shorter night, and a longer one has come to this same board.
     invariant every night: Size { has_gone_alike(board, night, game) }
 
-    _ = opponent.take_turn(edit game)
+    _ = opponent.make_move(edit game)
   }
 
   if game.outcome() == :escaped { longest_rehearsal - game.mouse_turns_left } else { none }
@@ -249,7 +249,7 @@ fn follow_hints(edit game: Game, player: Side) {
     if game.turn == player {
       game.play(opponent.choose_move(game.board, game.turn))
     } else {
-      _ = opponent.take_turn(edit game)
+      _ = opponent.make_move(edit game)
     }
   }
 }

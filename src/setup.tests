@@ -46,7 +46,7 @@ test "a night that's chosen is given just when the hints win it, and on the same
 
 fn outcome_for_idle_hunter(take game: Game) -> Outcome? {
   while game.outcome() is none {
-    if game.turn == :mouse { _ = opponent.take_turn(edit game) } else { game.play(:pass) }
+    if game.turn == :mouse { _ = opponent.make_move(edit game) } else { game.play(:pass) }
   }
 
   game.outcome()
