@@ -1,8 +1,8 @@
 // A game, with the moves that led to it, so that the player can take them back.
 import ./board { Move }
 import ./game { Game, Side, may_make }
+import ./hints { hints_win }
 import ./opponent
-import ./setup { hints_win }
 
 // One of the player's moves, the game as they found it, and the computer's reply if it made one.
 pub data Turn { before: Game, move: Move, reply: Move? = none }
@@ -90,7 +90,7 @@ pub fn History.turning_point(self) -> Size {
   claim never panics except ["deep recursion"]
   claim succeeds and @is_turning_point(result)
 
-  @turns.find_last_where(turn => setup.is_winnable(turn.before, @player))
+  @turns.find_last_where(turn => hints.is_winnable(turn.before, @player))
     else panic("every game starts out winnable")
 }
 

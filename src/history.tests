@@ -1,5 +1,6 @@
 import random { Rng }
 import ./samples { is_won_by_hints }
+import ./setup
 
 // The slow model: a game is nothing but its start and the player's moves, replayed.
 data Replay { game: Game, moves: List<Move> }

@@ -5,6 +5,7 @@ import system
 import ./board { Move }
 import ./command { Count }
 import ./game { Game, Side, may_make }
+import ./hints
 import ./history { History }
 import ./opponent
 import ./setup { Level, Night, Turns, Unwinnable }
@@ -206,7 +207,7 @@ fn take_turn(edit history: History, edit input: io.Reader) -> Action {
         return :moved(move)
       }
       :undo(count) => if undo(edit history, count) { return :went_back }
-      :retry if setup.is_winnable(game, history.player) => Console.print(story.still_winnable)
+      :retry if hints.is_winnable(game, history.player) => Console.print(story.still_winnable)
       :retry => {
         take_back(edit history, history.turns.size - history.turning_point())
         return :went_back
