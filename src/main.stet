@@ -8,7 +8,7 @@ import ./game { Game, Side, may_make }
 import ./hints
 import ./history { History }
 import ./opponent
-import ./setup { Level, Night, Turns, Unwinnable }
+import ./setup { Level, Night, NightRefused, Turns, WinnableNights }
 import ./story
 
 // Seeds that the program picks are short, so that they're easy to pass on.
@@ -44,7 +44,7 @@ pub fn main() -> u8 {
   }
 
   run(options) catch e {
-    if e is Unwinnable(refusal) { return refuse(story.unwinnable(refusal)) }
+    if e is NightRefused { winnable } { return refuse(story.night_refused(winnable)) }
     return io.report(1, "mouse-net: {e}")
   }
 
@@ -53,7 +53,7 @@ pub fn main() -> u8 {
 
 // Reads the command line again without --turns, and returns the nights that would suit the rest of
 // it. Returns none if it gives no side, or has another mistake.
-fn offer_for_other_options() -> Unwinnable? {
+fn offer_for_other_options() -> WinnableNights? {
   var others = List<Str>(), follows_turns = false
   arguments = Env.args()
   for word in arguments {
@@ -64,7 +64,7 @@ fn offer_for_other_options() -> Unwinnable? {
 
   options = cli.parse<Options>("mouse-net", others) catch _ { return none }
   if options.level is not none { return none }
-  setup.nights_to_offer(options.seed, try options.side)
+  setup.winnable_nights(options.seed, try options.side)
 }
 
 fn refuse(message: Str) -> u8 {
@@ -131,7 +131,7 @@ fn set_up(given_seed: u64?, player: Side, night: Night) -> (u64, Game) {
   setup.check_any_net_suits(player, night)
   loop {
     seed = u64(Random.below(picked_seeds))
-    game = setup.new_game(seed, player, night) catch Unwinnable(_) { continue }
+    game = setup.new_game(seed, player, night) catch NightRefused(_) { continue }
     return (seed, game)
   }
 }

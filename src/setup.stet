@@ -23,9 +23,11 @@ pub type Turns = Int where shortest_night <= it <= longest_night
 // How the player chose the length of the night.
 pub type Night = level(Level) | turns(Turns)
 
-// The hints would lose the night that was asked for. These are the ones that they'd win, on the
-// seed's net, or on some net if there's no seed.
-pub data Unwinnable { seed: u64?, player: Side, shortest: Turns, longest: Turns }
+// The nights that the hints would win on the seed's net, or on some net if there's no seed.
+pub data WinnableNights { seed: u64?, player: Side, shortest: Turns, longest: Turns }
+
+// The hints would lose the night that was asked for.
+pub data NightRefused { winnable: WinnableNights }
 
 // How many turns the player may do worse than the computer did in the rehearsal, and still win.
 pub table Level | mouse_grace: Int | hunter_grace: Int {
@@ -51,9 +53,9 @@ pub fn new_game(seed: u64, player: Side, night: Night) -> Game {
   }
 
   // A refusal offers every night that the hints would win, and no other.
-  claim if fails Unwinnable(offer) {
+  claim if fails NightRefused { winnable } {
     every turns: Turns {
-      (offer.shortest <= turns <= offer.longest) == hints_win_night(seed, player, turns)
+      (winnable.shortest <= turns <= winnable.longest) == hints_win_night(seed, player, turns)
     }
   }
 
@@ -62,7 +64,7 @@ pub fn new_game(seed: u64, player: Side, night: Night) -> Game {
     :level(level) if player == :mouse => Game.new(board, freed_on + level.mouse_grace)
     :level(level) => Game.new(board, freed_on - 1 - level.hunter_grace)
     :turns(turns) => {
-      check_winnable(turns, winnable_nights(player, freed_on, seed))
+      check_winnable(turns, nights_from_rehearsal(seed, player, freed_on))
       Game.new(board, turns)
     }
   }
@@ -81,11 +83,11 @@ pub fn check_any_net_suits(player: Side, night: Night) {
   }
 
   :turns(turns) = night else return
-  check_winnable(turns, winnable_nights(player, kindest_rehearsal(player), none))
+  check_winnable(turns, winnable_nights(none, player))
 }
 
-// Returns what a refusal offers. With a seed, this takes as long as setting up its game.
-pub fn nights_to_offer(seed: u64?, player: Side) -> Unwinnable {
+// With a seed, this takes as long as setting up its game.
+pub fn winnable_nights(seed: u64?, player: Side) -> WinnableNights {
   claim result.seed == seed and result.player == player
   claim if seed is some(given) {
     every turns: Turns {
@@ -94,7 +96,7 @@ pub fn nights_to_offer(seed: u64?, player: Side) -> Unwinnable {
   }
 
   freed_on = if seed is some(given) { find_close_board(given).1 } else { kindest_rehearsal(player) }
-  winnable_nights(player, freed_on, seed)
+  nights_from_rehearsal(seed, player, freed_on)
 }
 
 fn kindest_rehearsal(player: Side) -> Int {
@@ -102,17 +104,17 @@ fn kindest_rehearsal(player: Side) -> Int {
 }
 
 // `freed_on` is the turn on which the lion got free in the net's rehearsal.
-fn winnable_nights(player: Side, freed_on: Int, seed: u64?) -> Unwinnable {
+fn nights_from_rehearsal(seed: u64?, player: Side, freed_on: Int) -> WinnableNights {
   (shortest, longest) = match player {
     :mouse => (freed_on, longest_night)
     :hunter => (shortest_night, freed_on - 1)
   }
 
-  Unwinnable { seed, player, shortest, longest }
+  WinnableNights { seed, player, shortest, longest }
 }
 
-fn check_winnable(turns: Turns, offer: Unwinnable) {
-  if turns < offer.shortest or turns > offer.longest { fail offer }
+fn check_winnable(turns: Turns, winnable: WinnableNights) {
+  if turns < winnable.shortest or turns > winnable.longest { fail NightRefused { winnable } }
 }
 
 pub proof fn only_the_seed_decides_the_net(seed: u64, player: Side, night: Night) {
@@ -170,7 +172,7 @@ spec fn has_gone_alike(start: Board, night: Int, rehearsal: Game) -> Bool {
 
 // Plays a real game by its hints. The program never calls this, but it's proved for every seed.
 pub fn following_hints_wins(seed: u64, player: Side, night: Night) -> Bool {
-  claim if succeeds { result } else { night is :turns(_) and fails Unwinnable }
+  claim if succeeds { result } else { night is :turns(_) and fails NightRefused }
   claim never panics except ["deep recursion"]
 
   var game = new_game(seed, player, night)

@@ -27,19 +27,13 @@ test "a night that's chosen is given just when the hints win it, and on the same
   game = Game.new(new_game(5, :mouse, :level(:hard)).board, turns)
   if played_out(game).outcome() == :escaped {
     expect new_game(5, :mouse, :turns(turns)) == game
-    expect new_game(5, :hunter, :turns(turns)) fails Unwinnable {
-      seed: 5,
-      player: :hunter,
-      shortest: 2,
-      longest: 10,
+    expect new_game(5, :hunter, :turns(turns)) fails NightRefused {
+      winnable: WinnableNights { seed: 5, player: :hunter, shortest: 2, longest: 10 },
     }
   } else {
     expect new_game(5, :hunter, :turns(turns)) == game
-    expect new_game(5, :mouse, :turns(turns)) fails Unwinnable {
-      seed: 5,
-      player: :mouse,
-      shortest: 11,
-      longest: 25,
+    expect new_game(5, :mouse, :turns(turns)) fails NightRefused {
+      winnable: WinnableNights { seed: 5, player: :mouse, shortest: 11, longest: 25 },
     }
   }
 }

@@ -6,7 +6,7 @@ import ./grid { Cord, cord_count, cord_name, knot_name }
 import ./net { max_strands }
 import ./picture
 import ./seam { Seam }
-import ./setup { Night, Unwinnable, longest_night, shortest_night }
+import ./setup { Night, WinnableNights, longest_night, shortest_night }
 
 pub const title = "THE MOUSE AND THE NET"
 pub const still_winnable = "The hints can still win from here."
@@ -15,18 +15,18 @@ pub const prompt_after_loss = "Type retry, undo, moves or quit:"
 const cut_off_warning =
   "Holes have cut you off, so no bite can free the lion. Type retry or undo to go back."
 
-pub fn unusable_turns(offer: Unwinnable?) -> Text {
-  range = offer.map(nights => range_of(nights)) else "{shortest_night} to {longest_night}"
+pub fn unusable_turns(winnable: WinnableNights?) -> Text {
+  range = winnable.map(range_of) else "{shortest_night} to {longest_night}"
   "--turns has to be a whole number from {range}"
 }
 
-pub fn unwinnable(refusal: Unwinnable) -> Text {
-  "--turns has to be from {range_of(refusal)}, or even the hints would lose"
+pub fn night_refused(winnable: WinnableNights) -> Text {
+  "--turns has to be from {range_of(winnable)}, or even the hints would lose"
 }
 
-fn range_of(offer: Unwinnable) -> Text {
-  on_net = if offer.seed is some(seed) { " on seed {seed}" } else { "" }
-  "{offer.shortest} to {offer.longest} for the {offer.player.name}{on_net}"
+fn range_of(winnable: WinnableNights) -> Text {
+  on_net = if winnable.seed is some(seed) { " on seed {seed}" } else { "" }
+  "{winnable.shortest} to {winnable.longest} for the {winnable.player.name}{on_net}"
 }
 
 pub fn name_of_game(seed: u64, player: Side, night: Night) -> Text {
