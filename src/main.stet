@@ -1,68 +1,27 @@
 // Sets up the game of The Mouse and the Net that the command line asks for, and plays it.
 import cli
 import io
-import system
+import ./command_line { Options }
 import ./conversation
 import ./game { Game, Side }
 import ./history { History }
-import ./setup { Level, Night, NightRefused, Turns, WinnableNights }
+import ./setup { Night, NightRefused }
 import ./story
 
 // Seeds that the program picks are short, so that they're easy to pass on.
 const picked_seeds = 100_000
 
-// A mouse gnaws at the net that holds a lion, while a hunter mends it.
-data Options {
-  side: Side?,    // who you play; you're asked if this is left out
-  seed: u64?,     // the same seed gives the same net
-  level: Level?,  // how much the length of the night favors you; normal by default
-  turns: Turns?,  // the mouse's turns before dawn, in place of a level, if the hints can win that
-}
-  where level is none or turns is none,
-    "--turns takes the place of --level, so give only one of them"
-
-Options is cli.Cli {
-  side as "--side", seed as "--seed N", level as "--level", turns as "--turns N"
-}
-
-fn Options.night(self) -> Night {
-  if @turns is some(turns) { :turns(turns) } else { :level(@level else :normal) }
-}
-
 pub fn main() -> u8 {
-  options = cli.read<Options>("mouse-net") catch e {
-    if e.name != "--turns" { return cli.report(e) }
-
-    // cli's own messages don't all say which numbers would do.
-    return refuse(story.unusable_turns(offer_for_other_options()))
-  }
-
+  options = command_line.read_options() catch e { return cli.report(e) }
   run(options) catch e {
-    if e is NightRefused { winnable } { return refuse(story.night_refused(winnable)) }
+    if e is NightRefused { winnable } {
+      return cli.report(command_line.refusal(story.night_refused(winnable)))
+    }
+
     return io.report(1, "mouse-net: {e}")
   }
 
   0
-}
-
-// Reads the command line again without --turns, and returns the nights that would suit the rest of
-// it. Returns none if it gives no side, or has another mistake.
-fn offer_for_other_options() -> WinnableNights? {
-  var others = List<Str>(), follows_turns = false
-  arguments = Env.args()
-  for word in arguments {
-    is_value = follows_turns and not word.starts_with("--")
-    follows_turns = word == "--turns"
-    if not (follows_turns or is_value or word.starts_with("--turns=")) { others.push(word) }
-  }
-
-  options = cli.parse<Options>("mouse-net", others) catch _ { return none }
-  if options.level is not none { return none }
-  setup.winnable_nights(options.seed, try options.side)
-}
-
-fn refuse(message: Str) -> u8 {
-  cli.report(cli.invalid("mouse-net", system.unquoted_line(message)))
 }
 
 fn run(options: Options) {
