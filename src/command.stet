@@ -4,7 +4,10 @@ import ./grid { Cord, Knot, knot_name }
 
 pub type Count = Size where it >= 1
 
-pub type Command = move(Move) | undo(Count) | retry | moves | seam | hint | help | quit
+pub type Command = move(Move) | look_back(LookBack) | seam | hint | help | quit
+
+// The commands about earlier moves, which work both in play and after a loss.
+pub type LookBack = undo(Count) | retry | moves
 
 pub type Mistake = not_understood | no_such_knot | not_neighbors(one: Knot, other: Knot)
 
@@ -14,15 +17,15 @@ pub fn parse(line: Str) -> Command {
 
   // This comes before hyphens and "to" are dropped, or `undo -2` and `undo to 2` would cost moves.
   match lowered.words().list()[..] {
-    ["undo"] => return :undo(1)
-    ["undo", count] => return :undo(parse_count(count))
+    ["undo"] => return :look_back(:undo(1))
+    ["undo", count] => return :look_back(:undo(parse_count(count)))
     else => {}
   }
 
   spaced = lowered.replace("-", " ").replace(",", " ")
   match spaced.words().filter(word => word != "to")[..] {
-    ["retry"] => :retry
-    ["moves"] => :moves
+    ["retry"] => :look_back(:retry)
+    ["moves"] => :look_back(:moves)
     ["seam"] => :seam
     ["hint"] => :hint
     ["help"] | ["?"] => :help

@@ -13,17 +13,18 @@ test "a mend names the cord that gives and then the one that gets" {
 test "the other commands" {
   expect parse("run to b4") == :move(:run(knot("b4")))
   expect parse("pass") == :move(:pass)
-  expect parse(each("moves", "MOVES")) == :moves
-  expect parse(each("retry", "Retry")) == :retry
+  expect parse(each("moves", "MOVES")) == :look_back(:moves)
+  expect parse(each("retry", "Retry")) == :look_back(:retry)
   expect parse("seam") == :seam and parse("hint") == :hint
   expect parse(each("help", "?")) == :help
   expect parse(each("quit", "Q")) == :quit
 }
 
 test "undo takes a whole number from 1 up, however large" {
-  expect parse(each("undo", " UNDO ", "undo 1")) == :undo(1)
-  expect parse(each("undo 12", "Undo \t 12", "undo 0000000000000000000000012")) == :undo(12)
-  expect parse("undo 99999999999999999999") == :undo(Size.largest())
+  expect parse(each("undo", " UNDO ", "undo 1")) == :look_back(:undo(1))
+  expect parse(each("undo 12", "Undo \t 12", "undo 0000000000000000000000012"))
+    == :look_back(:undo(12))
+  expect parse("undo 99999999999999999999") == :look_back(:undo(Size.largest()))
 }
 
 test "nothing else may follow undo" {

@@ -1,14 +1,14 @@
 // Asks the player for a line at a time, and carries out what they type.
 import io
 import ./board { Move }
-import ./command { Count }
+import ./command { LookBack }
 import ./game { Side, may_make }
 import ./hints
 import ./history { History }
 import ./opponent
 import ./story
 
-// How a turn ended.
+// How a turn ended, or the question that follows a loss.
 type Action = moved(Move) | went_back | quit
 
 // Returns none if the player quits.
@@ -32,8 +32,8 @@ pub fn play(edit history: History, edit input: io.Reader) {
     if history.game.outcome() is some(outcome) {
       Console.print("\n{story.ending(history.game.board, outcome, history.player)}")
       if outcome.winner == history.player { return }
-      if offer_retry(edit history, edit input) { continue }
-      return
+      if offer_retry(edit history, edit input) is :quit { return }
+      continue
     }
 
     side = history.game.turn
@@ -105,13 +105,7 @@ fn ask_move(edit history: History, edit input: io.Reader) -> Action {
 
         return :moved(move)
       }
-      :undo(count) => if undo(edit history, count) { return :went_back }
-      :retry if hints.is_winnable(game, history.player) => Console.print(story.still_winnable)
-      :retry => {
-        take_back(edit history, history.turns.size - history.turning_point())
-        return :went_back
-      }
-      :moves => Console.print(story.move_list(history.moves()))
+      :look_back(request) => if look_back(edit history, request) is some(action) { return action }
       :seam => Console.print("\n{story.weakest_seam(game.board)}")
       :hint => Console.print(story.hint(opponent.choose_move(game.board, game.turn)))
       :help => Console.print("\n{story.help(game.turn)}")
@@ -120,12 +114,12 @@ fn ask_move(edit history: History, edit input: io.Reader) -> Action {
   }
 }
 
-// Says where a lost game turned, and asks until the player goes back. Returns false if they quit.
-fn offer_retry(edit history: History, edit input: io.Reader) -> Bool {
+// Says where a lost game turned, and asks until the player goes back or quits.
+fn offer_retry(edit history: History, edit input: io.Reader) -> Action {
   proved require history.game.outcome() is some(outcome) and outcome.winner != history.player
 
   // Whatever is typed, the game goes back as it was asked to or not at all.
-  claim if succeeds and result {
+  claim if succeeds and result is not :quit {
     went_back_as_typed(old history, history)
   } else {
     history == old history
@@ -147,45 +141,61 @@ fn offer_retry(edit history: History, edit input: io.Reader) -> Bool {
   hint = opponent.choose_move(turn.before.board, history.player)
   Console.print(story.turning_point(at + 1, turn.move, hint))
   loop {
-    line = ask(story.prompt_after_loss, edit input) else return false
+    line = ask(story.prompt_after_loss, edit input) else return :quit
     typed = command.parse(line) catch _ { continue }
     match typed {
-      :retry => {
-        take_back(edit history, history.turns.size - at)
-        return true
+      :look_back(request) => {
+        if look_back(edit history, request, turning_point: at) is some(action) { return action }
       }
-      :undo(count) => if undo(edit history, count) { return true }
-      :moves => Console.print(story.move_list(history.moves()))
-      :quit => return false
+      :quit => return :quit
       :move(_) | :seam | :hint | :help => {}
     }
   }
 }
 
-spec fn went_back_as_typed(from: History, to: History) -> Bool {
-  (last command.parse returned :undo(count) and to.is_rewound(from, count))
-    or (last command.parse returned :retry and to.is_retry_of(from))
-}
-
-// Returns false, and says why, if the player hasn't made that many moves.
-fn undo(edit history: History, count: Count) -> Bool {
-  claim result == (count <= old history.turns.size)
-  claim if result { history.is_rewound(old history, count) } else { history == old history }
-
-  if count > history.turns.size {
-    Console.print(story.too_few_moves(history.turns.size))
-    return false
+// Carries out `undo`, `retry` or `moves`, and returns none if the game stays where it is. Finding
+// the turning point can take seconds, so a caller that already has it passes it in.
+fn look_back(edit history: History, request: LookBack, turning_point: Size? = none) -> Action? {
+  proved require if turning_point is some(at) { history.is_turning_point(at) }
+  claim if result is some(action) {
+    action == :went_back and went_back_as_asked(request, old history, history)
+  } else {
+    history == old history
   }
 
-  take_back(edit history, count)
-  true
+  // An undo is refused only if the player hasn't made that many moves.
+  claim if request is :undo(count) { (result is not none) == (count <= old history.turns.size) }
+
+  made = history.turns.size
+  match request {
+    :moves => Console.print(story.move_list(history.moves()))
+    :undo(count) if count > made => Console.print(story.too_few_moves(made))
+    :undo(count) => return take_back(edit history, count)
+    :retry if hints.is_winnable(history.game, history.player) => Console.print(story.still_winnable)
+    :retry => return take_back(edit history, made - (turning_point else history.turning_point()))
+  }
+
+  none
 }
 
-fn take_back(edit history: History, count: Size) {
+spec fn went_back_as_asked(request: LookBack, from: History, to: History) -> Bool {
+  match request {
+    :undo(count) => to.is_rewound(from, count)
+    :retry => to.is_retry_of(from)
+    :moves => false
+  }
+}
+
+spec fn went_back_as_typed(from: History, to: History) -> Bool {
+  last command.parse returned :look_back(request) and went_back_as_asked(request, from, to)
+}
+
+fn take_back(edit history: History, count: Size) -> Action {
   proved require 1 <= count <= history.turns.size
   claim history.is_rewound(old history, count)
 
   for move in history.take_back(count) { Console.print(story.taken_back(move)) }
+  :went_back
 }
 
 // Returns none when the input ends.
