@@ -83,7 +83,7 @@ pub fn check_any_net_suits(player: Side, night: Night) {
   }
 
   :turns(turns) = night else return
-  check_winnable(turns, winnable_nights(none, player))
+  check_winnable(turns, nights_on_any_net(player))
 }
 
 // With a seed, this takes as long as setting up its game.
@@ -95,12 +95,14 @@ pub fn winnable_nights(seed: u64?, player: Side) -> WinnableNights {
     }
   }
 
-  freed_on = if seed is some(given) { find_close_board(given).1 } else { kindest_rehearsal(player) }
+  given = seed else return nights_on_any_net(player)
+  (_, freed_on) = find_close_board(given)
   nights_from_rehearsal(seed, player, freed_on)
 }
 
-fn kindest_rehearsal(player: Side) -> Int {
-  if player == :mouse { shortest_rehearsal } else { longest_rehearsal }
+fn nights_on_any_net(player: Side) -> WinnableNights {
+  kindest = if player == :mouse { shortest_rehearsal } else { longest_rehearsal }
+  nights_from_rehearsal(none, player, kindest)
 }
 
 // `freed_on` is the turn on which the lion got free in the net's rehearsal.
