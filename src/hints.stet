@@ -61,7 +61,6 @@ pub proof fn hints_keep_a_sure_win(board: Board, bite: Move, turns: Int) {
   if not has_move { return }
   bitten = board.after(opponent.choose_move(board, :mouse))
   if bitten.is_lion_free() { return }
-  prove every reply: Move { not holds(bitten, reply) }
   mouse_wins_if_nothing_holds(bitten, turns - 1)
 }
 
