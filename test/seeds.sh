@@ -1,7 +1,7 @@
 #!/bin/sh
 # Checks that seeds keep their nets, by the checksum of each one's picture, and their dawns.
 # Nets are chosen by rehearsal, so a change to the opponent can fail this too.
-# The last four seeds each keep a net whose rehearsal has to stop the mouse from marooning itself.
+# The last four seeds each keep a net whose rehearsal has to stop the mouse cutting itself off.
 set -eu
 
 while read -r seed checksum turns; do
