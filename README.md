@@ -104,7 +104,7 @@ The proofs also cover these parts of the game.
 
 **Seams and holes.** The seam that's found parts the lion from every stake, has the strands that are counted for it, and is the weakest. Of equals, it's the closest to the lion. The text of a position ends by saying that you're cut off exactly when you are. A mouse that's cut off stays so, and none of its bites can free the lion.
 
-**The computer mouse.** It only makes legal moves, and never cuts itself off except by a bite that wins. A bite is *sure* if it doesn't free the lion, but no move of the hunter's can then stop him from getting free by the next bite. If no bite wins at once and some bite is sure, the mouse takes a sure one, and with two turns or more left the hints then don't lose. It only gives up its usual move if that neither wins nor is sure, and then for the first sure bite in the order of the knots.
+**The computer mouse.** It only makes legal moves, and never cuts itself off except by a bite that wins. A bite is *sure* if it doesn't free the lion, but no move of the hunter's can then stop him from getting free by the next bite. If no bite wins at once and some bite is sure, the mouse takes a sure one, and with two turns or more left the hints then don't lose. It only gives up its usual move, which it picks by looking ahead and not cutting itself off, if that neither wins nor is sure, and then for the first sure bite in the order of the knots.
 
 **The computer hunter.** He only makes legal moves, and never frees the lion himself. A move *holds* if the lion is still held after it, whatever the mouse does next. If any move holds, he makes one that does. He only gives up the move that he planned if it doesn't hold, and then for a holding move that leaves the most strands in the weakest seam.
 
